@@ -1,0 +1,17 @@
+# Notes
+
+## Open questions about the spec
+- **Is `parties[2]` the second party or the third?** It's the second here. People read a notice, and
+  its requisitions count from one too.
+- **When can't an area be shown exactly?** Here, only when its decimal in the notice's unit never
+  ends, which only happens in acres. So one acre is shown as 0.40468564224 ha, and not cut to a
+  fixed number of places. The exact value beside a rounded one is in the unit that it was written in.
+
+## Rules that must always hold
+1. Every broken rule gives exactly one requisition, under its field's path and in the rule's own
+   wording.
+2. Nobody is asked to fix what isn't wrong: a record that breaks no rule yields an empty notice.
+3. Requisitions are numbered from one with no gaps, in the order of the record's fields.
+4. An area is judged and converted exactly, with an acre of 4,046.8564224 square metres.
+5. No area is rounded silently: a rounded figure always has the exact one beside it.
+6. A title number passes only if the register said that it exists, and asking changes nothing.
