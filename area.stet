@@ -62,6 +62,71 @@ pub fn Area.is_smaller_than(self, other: Area) -> Bool uses nothing {
   @size().less(other.size())
 }
 
+// An area as a number of some unit.
+type Figure = exact(trillionths: U128, next_11_digits: u64) | rounded(ten_thousandths: U128)
+
+fn Area.figure_in(self, unit: Unit) -> Figure {
+  spec unit_size = defined_size(unit) * 1_000_000_000_000
+  spec ten_to_23 = 1_000_000_000_000 * 100_000_000_000
+
+  // An exact figure is the same area.
+  claim if result is :exact(trillionths, rest) {
+    rest < 100_000_000_000
+      and (trillionths.value() * 100_000_000_000 + rest) * unit_size == @true_size() * ten_to_23
+  }
+
+  // A rounded one is off by at most half of its last place.
+  claim if result is :rounded(count) {
+    -unit_size < 2 * (count.value() * unit_size - @true_size() * 10_000) <= unit_size
+  }
+
+  // Nothing is rounded that 23 places can show. No decimal that ends has more.
+  claim (result is :exact(_, _)) == (@true_size() * ten_to_23 % unit_size == 0)
+  claim if unit != :acres or @unit == :acres { result is :exact(_, _) }
+  claim never panics
+
+  // This is long division, in two steps so that neither overflows.
+  (trillionths, remainder) = divide(@size(), unit.ten_millionths)
+  (rest, left_over) = divide(u128.mul_wide(remainder, 100_000_000_000), unit.ten_millionths)
+  prove @true_size() * ten_to_23 % unit_size == left_over * 1_000_000_000_000 by {
+    prove @true_size() * ten_to_23
+      == (trillionths.value() * 100_000_000_000 + rest.value()) * unit_size
+        + left_over * 1_000_000_000_000
+    cases unit
+  }
+
+  if left_over == 0 { return :exact(trillionths, rest.low) }
+
+  half_up = trillionths.checked_add(U128 { low: 50_000_000 }) else panic("it's under 10^31")
+  :rounded(divide(half_up, 100_000_000).0)
+}
+
+fn divide(number: U128, by: u64) -> (U128, u64) {
+  require by > 0
+  claim result.0.value() * by + result.1 == number.value() and result.1 < by
+
+  (quotient, remainder) = number.divmod(U128 { low: by }) else panic("the divisor isn't 0")
+  (quotient, remainder.low)
+}
+
+// Shows the area in `unit`, with every digit, as in "0.40468564224 ha". If the digits never end, it
+// gives four places and then the area as it was written: "2.4711 acres (rounded; exactly 1 ha)".
+pub fn Area.text_in(self, unit: Unit) -> Text uses nothing {
+  match @figure_in(unit) {
+    :exact(trillionths, rest) => {
+      number = with_point("{trillionths}", max_places) + rest.zero_pad(11)
+      with_unit(number.without_trailing_zeros(), unit)
+    }
+    :rounded(count) => "{with_unit(with_point("{count}", 4), unit)} (rounded; exactly {self})"
+  }
+}
+
+// Puts a decimal point before the last `places` digits.
+fn with_point(digits: Str, places: Size) -> Text {
+  padded = digits.pad_start(places + 1, '0')
+  "{padded[..padded.size - places]}.{padded[padded.size - places..]}"
+}
+
 fn read_whole(digits: Str) -> Whole? {
   whole = try digits.replace(",", "").parse_digits(10)
 

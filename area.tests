@@ -1,3 +1,5 @@
+import big { Nat }
+
 fn reprinted(text: Str) -> Text {
   if Area.read(text) is some(area) { "{area}" } else { "refused" }
 }
@@ -39,4 +41,66 @@ test "areas in different units are compared exactly" {
   expect acre.is_smaller_than("4046.856422400001 m²")
   expect not acre.is_smaller_than("4046.856422399999 m²")
   expect is_same_size("640 acres", "2,589,988.110336 m²")
+}
+
+fn converted(area: Area, unit: Unit) -> Text { area.text_in(unit) }
+
+test converted {
+  "1 acre", :square_metres          => "4,046.8564224 m²"
+  "1 acre", :hectares               => "0.40468564224 ha"
+  "2.5 ha", :square_metres          => "25,000 m²"
+  "0.000000000001 acres", :hectares => "0.00000000000040468564224 ha"
+  "4046.8564224 m²", :acres         => "1 acre"
+  "1011.7141056 m²", :acres         => "0.25 acres"
+  "0.000158080329 m²", :acres       => "0.0000000390625 acres"
+  "0 ha", :acres                    => "0 acres"
+  "1 ha", :acres                    => "2.4711 acres (rounded; exactly 1 ha)"
+  "500 m²", :acres                  => "0.1236 acres (rounded; exactly 500 m²)"
+  "0.1 m²", :acres                  => "0.0000 acres (rounded; exactly 0.1 m²)"
+  "4046.856422399999 m²", :acres    => "1.0000 acres (rounded; exactly 4,046.856422399999 m²)"
+}
+
+test "the largest area converts without overflow" {
+  largest: Area = "999999999999999.999999999999 ha"
+  expect largest.text_in(:square_metres) == "9,999,999,999,999,999,999.99999999 m²"
+  expect largest.text_in(:acres) == "2,471,053,814,671,653.4225 acres (rounded; exactly {largest})"
+}
+
+// What follows reads the printed words back with unlimited integers, and shares no code with Area.
+
+fn nat(digits: Str) -> Nat {
+  Nat.parse_decimal(digits) else panic("{digits} isn't a number")
+}
+
+// The size, in 10^-40 m², of words such as "1,000.5 ha".
+fn printed_size(words: Str) -> Nat {
+  (number, unit) = words.replace(",", "").cut(' ')
+  (whole, fraction) = number.cut('.')
+  ten_millionths = match unit else "" {
+    "m²" => "10000000"
+    "ha" => "100000000000"
+    "acre" | "acres" => "40468564224"
+    else => panic("{words} has no unit")
+  }
+
+  nat("{whole}{(fraction else "").pad_end(33, '0')}").mul(nat(ten_millionths))
+}
+
+test "a printed area is exact, or is close and has the exact one beside it" (
+  area: Area,
+  unit: Unit,
+) {
+  size = printed_size("{area}")
+  text = area.text_in(unit)
+  (figure, exact) = text.cut_text(" (rounded; exactly ")
+  expect figure.ends_with(unit.singular) or figure.ends_with(unit.plural)
+  if exact is some(words) {
+    margin = printed_size("0.00005 acres")
+    expect printed_size(try words.strip_suffix(")")) == size
+    expect printed_size(figure) != size
+    expect printed_size(figure).compare(size.add(margin)) <= 0
+    expect printed_size(figure).add(margin).compare(size) > 0
+  } else {
+    expect printed_size(figure) == size
+  }
 }
