@@ -4,6 +4,9 @@
 pub module
 
 import ./area
+import ./notice
 
 pub type Area = area.Area
 pub type AreaUnit = area.Unit
+pub type Notice = notice.Notice
+pub type Requisition = notice.Requisition
