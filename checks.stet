@@ -2,7 +2,7 @@
 
 import unicode
 import ./rules { Rule }
-import ./values { Value }
+import ./values { Field, Value }
 
 // One rule, at one place in a record.
 internal data Check { path: Text, rule: read Rule, value: read Value }
@@ -19,17 +19,29 @@ fn checks_at(path: Str, value: Value, rules: [Rule]) -> List<Check> {
 
   match value {
     :list(items) => for at, item in items { checks.append(checks_at("{path}[{at + 1}]", item, [])) }
-    :record(fields) => for field in fields {
-      checks.append(checks_at(path_to(path, field.name), field.value, field.rules))
+    :record(fields) | :choice(_, fields) => for at, field in fields {
+      checks.append(checks_at(path_to_field(path, value, fields, at), field.value, field.rules))
     }
-    :absent | :text(_) | :other => {}
+    :absent | :text(_) | :date(_) | :area(_) | :other => {}
   }
 
   checks
 }
 
-fn path_to(parent: Str, name: Str) -> Text {
-  if parent.is_empty() { name } else { "{parent}.{name}" }
+fn path_to_field(path: Str, parent: Value, fields: [Field], at: Size) -> Text {
+  name = fields[at].name
+  if not name.is_empty() {
+    return if path.is_empty() { name } else { "{path}.{name}" }
+  }
+
+  if fields.size > 1 { return "{path}[{at + 1}]" }
+
+  // A case's only value stands for the case, unless that would leave a requisition with no path.
+  if parent is :choice(case_name, _) and path.is_empty() and not fields[at].rules.is_empty() {
+    return case_name
+  }
+
+  path
 }
 
 internal fn Check.is_broken(self) -> Bool {
@@ -43,7 +55,7 @@ fn is_given(value: Value) -> Bool {
     :absent => false
     :text(text) => not visible_part(text).is_empty()
     :list(items) => not items.is_empty()
-    :record(_) | :other => true
+    :date(_) | :area(_) | :record(_) | :choice(_, _) | :other => true
   }
 }
 

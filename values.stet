@@ -1,16 +1,23 @@
 // Turns a record of any type into a tree of plain values, with the rules declared on each field.
 
-import type_parts { Optional }
+import time { Date }
+import type_parts { Array, Optional, Slice }
+import ./area { Area }
 import ./rules { Rule }
 
 internal type Value =
   | absent
   | text(Str)
+  | date(Date)
+  | area(Area)
   | list(List<Value>)
   | record(List<Field>)
+  // A variant's case, by name, and what it holds.
+  | choice(Str, List<Field>)
   // Something that's given, and that no rule looks into, such as a number.
   | other
 
+// The values of a tuple or a case may have no names.
 internal data Field { name: Str, rules: [Rule], value: Value }
 
 // A record declares its fields' rules in its line for this trait.
@@ -19,6 +26,7 @@ pub trait Checked reads {
 
   else "To leave a field unchecked, name it after `skip` in its record's line for Checked."
 
+  // With a default, a record whose line forgot `may read` would pass without being looked at.
   internal as_value(self) -> Value uses nothing
 }
 
@@ -34,6 +42,31 @@ every record of Checked is Checked {
   }
 }
 
+// A case's rules are about the value that it holds.
+every variant of Checked is Checked {
+  fn as_value(self) -> Value {
+    match self {
+      for case(held) => {
+        var fields = List<Field>()
+        for part in case {
+          value = Checked.as_value(held[part])
+          fields.push(Field { name: part.name, rules: case.note else [], value })
+        }
+
+        :choice(case.name, fields)
+      }
+    }
+  }
+}
+
+// A refined type, a distinct type or a Box is checked as the value inside it.
+every wrapper of Checked is Checked {
+  fn as_value(self) -> Value {
+    for part in Self { return Checked.as_value(self[part]) }
+    panic("a wrapper has one part")
+  }
+}
+
 Optional<T: Checked> is Checked {
   fn as_value(self) -> Value {
     if self is some(given) { Checked.as_value(given) } else { :absent }
@@ -41,13 +74,58 @@ Optional<T: Checked> is Checked {
 }
 
 List<T: Checked> is Checked {
-  fn as_value(self) -> Value { :list(@map(item => Checked.as_value(item))) }
+  fn as_value(self) -> Value { list_of(self) }
 }
+
+Slice<T: Checked> is Checked {
+  fn as_value(self) -> Value { list_of(self) }
+}
+
+Array<T: Checked, n> is Checked {
+  fn as_value(self) -> Value { list_of(self) }
+}
+
+fn list_of(items: [any Checked]) -> Value { :list(items.map(item => Checked.as_value(item))) }
 
 Text is Checked {
   fn as_value(self) -> Value { :text(self) }
 }
 
-Int is Checked {
+Str is Checked {
+  fn as_value(self) -> Value { :text(self) }
+}
+
+Date is Checked {
+  fn as_value(self) -> Value { :date(self) }
+}
+
+Area is Checked {
+  fn as_value(self) -> Value { :area(self) }
+}
+
+// The types that have nothing inside them to check.
+trait Opaque {}
+
+every Decimal is Checked {
   fn as_value(self) -> Value { :other }
 }
+
+every Opaque is Checked {
+  fn as_value(self) -> Value { :other }
+}
+
+Bool is Opaque
+Char is Opaque
+Int is Opaque
+i8 is Opaque
+i16 is Opaque
+i32 is Opaque
+i128 is Opaque
+u8 is Opaque
+u16 is Opaque
+u32 is Opaque
+u64 is Opaque
+F32 is Opaque
+F64 is Opaque
+Duration is Opaque
+Moment is Opaque

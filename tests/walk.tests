@@ -1,6 +1,7 @@
 // How a record is walked: which rules are found, under what path, and in what order.
 
-import requisitions { Checked, Notice, examine }
+import requisitions { Area, Checked, Notice, examine }
+import time
 import requisitions/rules { required }
 
 fn paths(notice: Notice) -> List<Text> { notice.requisitions.map(requisition => requisition.path) }
@@ -54,4 +55,86 @@ test "an empty list isn't given" {
 test "text that can't be seen isn't given" {
   name = each(" ", "\t\n", "\u{a0}", "\u{3000}", "\u{200b} \u{feff}")
   expect paths(examine(Party { ..ann, name })) == ["name"]
+}
+
+type Holder = person(Party) | couple(Party, Party) | trust(trustee: Party, years: Int) | crown
+data Grant { holders: List<Holder> }
+
+test "a case's values are found by name or position, and its only value needs neither" {
+  nobody = Party { ..ann, name: "" }
+  grant = Grant { holders: [:crown, :person(nobody), :couple(ann, nobody), :trust(nobody, 9)] }
+  expect paths(examine(grant))
+    == ["holders[2].name", "holders[3][2].name", "holders[4].trustee.name"]
+}
+
+type Land = described(Text) | unsurveyed
+
+Land is Checked {
+  may read
+  described as [required("Describe the land.")]
+}
+
+type Instrument = transfer(Transfer) | caveat(land: Land)
+
+test "an instrument can be one of several kinds, and a case can have rules" {
+  expect paths(examine(Instrument.transfer(Transfer { ..sound, fee: none }))) == ["fee"]
+  expect paths(examine(Instrument.caveat(:described("")))) == ["land"]
+  expect examine(Instrument.caveat(:unsurveyed)).is_empty()
+  expect paths(examine(Land.described(""))) == ["described"]
+}
+
+type PlanNumber = distinct Text
+type ShortText = Text where it.size <= 8
+type Money = Decimal(2)
+
+type Survey {
+  plan: PlanNumber,
+  lot: ShortText,
+  borrowed: Str,
+  surveyors: [Party; 1],
+  checked_by: Box<Party>,
+  size: Area?,
+  made: time.Date?,
+  cost: Money?,
+  is_final: Bool?,
+  remarks: Map<Text, Party> = Map(),
+}
+
+Survey is Checked {
+  may read
+  plan as [required("Plan?")], lot as [required("Lot?")], borrowed as [required("Text?")]
+  size as [required("Size?")], made as [required("Date?")]
+  cost as [required("Cost?")], is_final as [required("Final?")]
+  skip remarks
+}
+
+test "rules reach through wrappers and arrays, and a zero or a false is given" {
+  nobody = Party { ..ann, name: "" }
+  survey = Survey {
+    plan: "",
+    lot: "",
+    borrowed: "",
+    surveyors: [nobody],
+    checked_by: Box.of(nobody),
+    size: "0 ha",
+    made: none,
+    cost: 0,
+    is_final: false,
+    remarks: Map.of_pairs([("skipped", nobody)]),
+  }
+
+  expect paths(examine(survey))
+    == ["plan", "lot", "borrowed", "surveyors[1].name", "checked_by.name", "made"]
+}
+
+data Lot { name: Text, parts: List<Lot> = [] }
+
+Lot is Checked {
+  may read
+  name as [required("Name the lot.")]
+}
+
+test "a record can hold others of its own type" {
+  lot = Lot { name: "A", parts: [Lot { name: "", parts: [Lot { name: "B" }, Lot { name: "" }] }] }
+  expect paths(examine(lot)) == ["parts[1].name", "parts[1].parts[2].name"]
 }
