@@ -1,5 +1,7 @@
 // Areas in square metres, hectares or acres, which are compared and converted exactly.
 
+pub module
+
 import type_parts { Nothing, Refused }
 import u128 { U128 }
 

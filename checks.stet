@@ -1,11 +1,9 @@
-// Pairs each declared rule with the value that it's about, and judges it.
+// Goes through a record, and measures what each of its rules is about.
 
 import unicode
-import ./rules { Rule }
+import ./judging { Check, Finding }
+import ./rules { Condition, Rule }
 import ./values { Field, Value }
-
-// One rule, at one place in a record.
-internal data Check { path: Text, rule: read Rule, value: read Value }
 
 // Lists a record's checks in the order of its fields. A field's own rules come in the order that
 // they're declared, and before the rules on anything inside it.
@@ -15,7 +13,10 @@ fn checks_at(path: Str, value: Value, rules: [Rule]) -> List<Check> {
   from value, rules
 
   var checks = List<Check>()
-  for rule in rules { checks.push(Check { path, rule, value }) }
+  for rule in rules {
+    finding = measure(rule.condition, value) else continue
+    checks.push(Check { path, wording: rule.wording, finding })
+  }
 
   match value {
     :list(items) => for at, item in items { checks.append(checks_at("{path}[{at + 1}]", item, [])) }
@@ -44,9 +45,16 @@ fn path_to_field(path: Str, parent: Value, fields: [Field], at: Size) -> Text {
   path
 }
 
-internal fn Check.is_broken(self) -> Bool {
-  match @rule.condition {
-    :required => not is_given(@value)
+// Returns none if the rule doesn't apply, because the value was left out.
+fn measure(condition: Condition, value: Value) -> Finding? {
+  match (condition, value) {
+    (:required, _) => :presence(is_given(value))
+    (_, :absent) => none
+    (:length(range), :text(text)) => :length(unicode.grapheme_count(visible_part(text)), range)
+    (:count(range), :list(items)) => :count(items.size, range)
+    (:date(range), :date(date)) => :date(date, range)
+    (:area(range), :area(area)) => :area(area, range)
+    else => panic("a rule doesn't fit its field's type")
   }
 }
 

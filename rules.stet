@@ -1,11 +1,44 @@
 // The rules that a record can declare on its fields. Each takes the wording that a notice gives
-// when it's broken. An optional field that's left out breaks `required` and no other rule.
+// when it's broken. An optional field that's left out breaks `required` and no other rule. A
+// range includes its limits.
 
 pub module
 
+import time { Date }
+import ./area { Area }
+
 pub type Rule { internal readonly condition: Condition, internal readonly wording: Text }
 
-internal type Condition = required
+internal type Condition =
+  | required
+  | length(Range<Int>)
+  | count(Range<Int>)
+  | date(Range<Date>)
+  | area(Range<Area>)
+
+// Both ends are inside the range. None means that there's no limit on that side.
+internal data Range<T> { low: T?, high: T? }
 
 // The field has to be given: not none, blank text or an empty list.
 pub fn required(wording: Str) -> Rule uses nothing { Rule { condition: :required, wording } }
+
+// Limits a text's characters, as a reader would count them, leaving out spaces at its ends.
+pub fn length(wording: Str, at_least: Size? = none, at_most: Size? = none) -> Rule uses nothing {
+  Rule { condition: :length(Range { low: at_least, high: at_most }), wording }
+}
+
+// Limits how many items a list has.
+pub fn count(wording: Str, at_least: Size? = none, at_most: Size? = none) -> Rule uses nothing {
+  Rule { condition: :count(Range { low: at_least, high: at_most }), wording }
+}
+
+// Limits a date.
+pub fn date_range(wording: Str, earliest: Date? = none, latest: Date? = none) -> Rule uses nothing {
+  Rule { condition: :date(Range { low: earliest, high: latest }), wording }
+}
+
+// Limits an area, which may be lodged in any unit.
+pub fn area_range(wording: Str, at_least: Area? = none, at_most: Area? = none) -> Rule
+    uses nothing {
+  Rule { condition: :area(Range { low: at_least, high: at_most }), wording }
+}

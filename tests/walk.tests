@@ -1,10 +1,9 @@
 // How a record is walked: which rules are found, under what path, and in what order.
 
-import requisitions { Area, Checked, Notice, examine }
+import requisitions { Area, Checked }
 import time
 import requisitions/rules { required }
-
-fn paths(notice: Notice) -> List<Text> { notice.requisitions.map(requisition => requisition.path) }
+import ./helpers { notice_for, faulted }
 
 data Party { name: Text, address: Text? }
 
@@ -27,7 +26,7 @@ Transfer is Checked {
 const ann = Party { name: "Ann", address: "1 High Street" }
 const sound = Transfer { reference: "T1", parties: [ann], witness: none, fee: 0 }
 
-test "a record that breaks no rule yields an empty notice" { expect examine(sound).is_empty() }
+test "a record that breaks no rule yields an empty notice" { expect notice_for(sound).is_empty() }
 
 test "each broken rule is one requisition, in the order of the fields" {
   transfer = Transfer {
@@ -37,7 +36,7 @@ test "each broken rule is one requisition, in the order of the fields" {
     fee: none,
   }
 
-  expect "{examine(transfer)}" == """
+  expect "{notice_for(transfer)}" == """
     1. reference: Give a reference.
     2. reference: Quote it on the cover sheet.
     3. parties[2].name: Name the party.
@@ -49,12 +48,12 @@ test "each broken rule is one requisition, in the order of the fields" {
 }
 
 test "an empty list isn't given" {
-  expect paths(examine(Transfer { ..sound, parties: [] })) == ["parties"]
+  expect faulted(Transfer { ..sound, parties: [] }) == ["parties"]
 }
 
 test "text that can't be seen isn't given" {
   name = each(" ", "\t\n", "\u{a0}", "\u{3000}", "\u{200b} \u{feff}")
-  expect paths(examine(Party { ..ann, name })) == ["name"]
+  expect faulted(Party { ..ann, name }) == ["name"]
 }
 
 type Holder = person(Party) | couple(Party, Party) | trust(trustee: Party, years: Int) | crown
@@ -63,8 +62,7 @@ data Grant { holders: List<Holder> }
 test "a case's values are found by name or position, and its only value needs neither" {
   nobody = Party { ..ann, name: "" }
   grant = Grant { holders: [:crown, :person(nobody), :couple(ann, nobody), :trust(nobody, 9)] }
-  expect paths(examine(grant))
-    == ["holders[2].name", "holders[3][2].name", "holders[4].trustee.name"]
+  expect faulted(grant) == ["holders[2].name", "holders[3][2].name", "holders[4].trustee.name"]
 }
 
 type Land = described(Text) | unsurveyed
@@ -77,10 +75,10 @@ Land is Checked {
 type Instrument = transfer(Transfer) | caveat(land: Land)
 
 test "an instrument can be one of several kinds, and a case can have rules" {
-  expect paths(examine(Instrument.transfer(Transfer { ..sound, fee: none }))) == ["fee"]
-  expect paths(examine(Instrument.caveat(:described("")))) == ["land"]
-  expect examine(Instrument.caveat(:unsurveyed)).is_empty()
-  expect paths(examine(Land.described(""))) == ["described"]
+  expect faulted(Instrument.transfer(Transfer { ..sound, fee: none })) == ["fee"]
+  expect faulted(Instrument.caveat(:described(""))) == ["land"]
+  expect notice_for(Instrument.caveat(:unsurveyed)).is_empty()
+  expect faulted(Land.described("")) == ["described"]
 }
 
 type PlanNumber = distinct Text
@@ -123,7 +121,7 @@ test "rules reach through wrappers and arrays, and a zero or a false is given" {
     remarks: Map.of_pairs([("skipped", nobody)]),
   }
 
-  expect paths(examine(survey))
+  expect faulted(survey)
     == ["plan", "lot", "borrowed", "surveyors[1].name", "checked_by.name", "made"]
 }
 
@@ -136,5 +134,5 @@ Lot is Checked {
 
 test "a record can hold others of its own type" {
   lot = Lot { name: "A", parts: [Lot { name: "", parts: [Lot { name: "B" }, Lot { name: "" }] }] }
-  expect paths(examine(lot)) == ["parts[1].name", "parts[1].parts[2].name"]
+  expect faulted(lot) == ["parts[1].name", "parts[1].parts[2].name"]
 }

@@ -1,0 +1,11 @@
+import requisitions { Checked, Notice }
+import time { Date }
+
+pub fn notice_for(instrument: any Checked) -> Notice { requisitions.examine(instrument, :hectares) }
+
+// The paths in the instrument's notice.
+pub fn faulted(instrument: any Checked) -> List<Text> {
+  notice_for(instrument).requisitions.map(requisition => requisition.path)
+}
+
+pub fn day(text: Str) -> Date { Date.read(text) else panic("{text} isn't a date") }

@@ -1,0 +1,104 @@
+// The rules that keep a length, a count, a date or an area within limits.
+
+import requisitions { Area, Checked, examine }
+import time { Date }
+import requisitions/rules { area_range, count, date_range, length, required }
+import ./helpers { day, faulted, notice_for }
+
+data Easement {
+  purpose: Text? = none,
+  owners: List<Text>? = none,
+  signed: Date? = none,
+  area: Area? = none,
+}
+
+Easement is Checked {
+  may read
+  purpose as [length("Describe the purpose.", at_least: 3, at_most: 5)]
+  owners as [count("Name one or two owners.", at_least: 1, at_most: 2)]
+  signed as [date_range("Sign in 2026.", earliest: day("2026-01-01"), latest: day("2026-12-31"))]
+  area as [area_range("Keep to the permitted size.", at_least: "1 acre", at_most: "2 ha")]
+}
+
+test "an optional field that's left out is in every range" {
+  expect notice_for(Easement {}).is_empty()
+}
+
+fn is_length_allowed(purpose: Str) -> Bool { faulted(Easement { purpose }).is_empty() }
+
+test is_length_allowed {
+  ""                    => false
+  "ab"                  => false
+  "abc"                 => true
+  "ab de"               => true
+  "abcdef"              => false
+  " ab\u{a0}\u{200b}"   => false
+  "  abcde\n"           => true
+  "Ōtāki"               => true
+  "O\u{304}ta\u{304}ki" => true
+}
+
+test "a count includes its limits" {
+  size = each(0..5)
+  expect faulted(Easement { owners: List.filled(size, "Ann") }).is_empty() == (size is 1 | 2)
+}
+
+fn is_date_allowed(text: Str) -> Bool { faulted(Easement { signed: day(text) }).is_empty() }
+
+test is_date_allowed {
+  "0001-06-15" => false
+  "2025-12-31" => false
+  "2026-01-01" => true
+  "2026-12-31" => true
+  "2027-01-01" => false
+  "9999-06-15" => false
+}
+
+fn is_area_allowed(area: Area) -> Bool { faulted(Easement { area }).is_empty() }
+
+test is_area_allowed {
+  "4046.856422399999 m²"  => false
+  "4046.8564224 m²"       => true
+  "0.40468564224 ha"      => true
+  "20000 m²"              => true
+  "20000.000000000001 m²" => false
+  "4.942107629343 acres"  => true
+  "4.942107629344 acres"  => false
+}
+
+test "a requisition gives what was lodged and the limits, with areas in the notice's unit" {
+  easement = Easement { purpose: "a", owners: [], signed: day("2027-01-07"), area: "0.4 ha" }
+  expect "{examine(easement, :acres)}" == """
+    1. purpose: Describe the purpose.
+       Lodged: 1 character. Minimum: 3 characters. Maximum: 5 characters.
+    2. owners: Name one or two owners.
+       Lodged: 0. Minimum: 1. Maximum: 2.
+    3. signed: Sign in 2026.
+       Lodged: 2027-01-07. Earliest: 2026-01-01. Latest: 2026-12-31.
+    4. area: Keep to the permitted size.
+       Lodged: 0.9884 acres (rounded; exactly 0.4 ha). Minimum: 1 acre. Maximum: 4.9421 acres (rounded; exactly 2 ha).
+
+    """
+}
+
+data Note { text: Text }
+
+Note is Checked {
+  may read
+  text as [
+    required("Give a note."),
+    length("Say more.", at_least: 2),
+    length("Say less.", at_most: 9),
+  ]
+}
+
+test "blank text breaks each rule that it doesn't meet, and a range may have one limit" {
+  expect "{notice_for(Note { text: " " })}" == """
+    1. text: Give a note.
+    2. text: Say more.
+       Lodged: 0 characters. Minimum: 2 characters.
+
+    """
+  expect notice_for(Note { text: "0123456789" }).requisitions.map(found => found.particulars)
+    == ["Lodged: 10 characters. Maximum: 9 characters."]
+}
