@@ -54,7 +54,7 @@ fn measure(condition: Condition, value: Value) -> Finding? {
     (:count(range), :list(items)) => :count(items.size, range)
     (:date(range), :date(date)) => :date(date, range)
     (:area(range), :area(area)) => :area(area, range)
-    else => panic("a rule doesn't fit its field's type")
+    else => panic("the build refuses a rule that doesn't fit its field's type")
   }
 }
 

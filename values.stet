@@ -1,8 +1,9 @@
 // Turns a record of any type into a tree of plain values, with the rules declared on each field.
 
 import time { Date }
-import type_parts { Array, Optional, Slice }
+import type_parts { Array, Optional, Refused, Slice }
 import ./area { Area }
+import ./declarations { Declared, Kind, refuse_mistakes }
 import ./rules { Rule }
 
 internal type Value =
@@ -28,10 +29,43 @@ pub trait Checked reads {
 
   // With a default, a record whose line forgot `may read` would pass without being looked at.
   internal as_value(self) -> Value uses nothing
+  internal kind() -> Kind uses nothing
+}
+
+// Naming one of these for a type stops the build if its rules are wrongly declared.
+const sound_fields<R: record of Checked>: Bool = has_sound_fields<R>()
+const sound_cases<V: variant of Checked>: Bool = has_sound_cases<V>()
+
+fn has_sound_fields<R: record of Checked>() -> Bool fails Refused {
+  var fields = List<Declared>()
+  for part<F> in R {
+    rules = part.note else []
+    fields.push(Declared { name: part.name, kind: F.kind(), rules, place: part.place })
+  }
+
+  refuse_mistakes(fields)
+  true
+}
+
+fn has_sound_cases<V: variant of Checked>() -> Bool fails Refused {
+  for case in V {
+    rules = case.note else []
+    if case.size != 1 and not rules.is_empty() {
+      message = "`{case.name}` can only have rules if it holds exactly one value."
+      fail Refused { message, at: case.place }
+    }
+
+    for _<F> in case {
+      refuse_mistakes([Declared { name: case.name, kind: F.kind(), rules, place: case.place }])
+    }
+  }
+
+  true
 }
 
 every record of Checked is Checked {
   fn as_value(self) -> Value {
+    _ = sound_fields<Self>
     var fields = List<Field>()
     for part in Self {
       value = Checked.as_value(self[part])
@@ -40,11 +74,14 @@ every record of Checked is Checked {
 
     :record(fields)
   }
+
+  fn kind() -> Kind { :other }
 }
 
 // A case's rules are about the value that it holds.
 every variant of Checked is Checked {
   fn as_value(self) -> Value {
+    _ = sound_cases<Self>
     match self {
       for case(held) => {
         var fields = List<Field>()
@@ -57,6 +94,8 @@ every variant of Checked is Checked {
       }
     }
   }
+
+  fn kind() -> Kind { :other }
 }
 
 // A refined type, a distinct type or a Box is checked as the value inside it.
@@ -65,42 +104,56 @@ every wrapper of Checked is Checked {
     for part in Self { return Checked.as_value(self[part]) }
     panic("a wrapper has one part")
   }
+
+  fn kind() -> Kind {
+    for _<F> in Self { return F.kind() }
+    panic("a wrapper has one part")
+  }
 }
 
 Optional<T: Checked> is Checked {
   fn as_value(self) -> Value {
     if self is some(given) { Checked.as_value(given) } else { :absent }
   }
+
+  fn kind() -> Kind { T.kind() }
 }
 
 List<T: Checked> is Checked {
   fn as_value(self) -> Value { list_of(self) }
+  fn kind() -> Kind { :list }
 }
 
 Slice<T: Checked> is Checked {
   fn as_value(self) -> Value { list_of(self) }
+  fn kind() -> Kind { :list }
 }
 
 Array<T: Checked, n> is Checked {
   fn as_value(self) -> Value { list_of(self) }
+  fn kind() -> Kind { :list }
 }
 
 fn list_of(items: [any Checked]) -> Value { :list(items.map(item => Checked.as_value(item))) }
 
 Text is Checked {
   fn as_value(self) -> Value { :text(self) }
+  fn kind() -> Kind { :text }
 }
 
 Str is Checked {
   fn as_value(self) -> Value { :text(self) }
+  fn kind() -> Kind { :text }
 }
 
 Date is Checked {
   fn as_value(self) -> Value { :date(self) }
+  fn kind() -> Kind { :date }
 }
 
 Area is Checked {
   fn as_value(self) -> Value { :area(self) }
+  fn kind() -> Kind { :area }
 }
 
 // The types that have nothing inside them to check.
@@ -108,10 +161,12 @@ trait Opaque {}
 
 every Decimal is Checked {
   fn as_value(self) -> Value { :other }
+  fn kind() -> Kind { :other }
 }
 
 every Opaque is Checked {
   fn as_value(self) -> Value { :other }
+  fn kind() -> Kind { :other }
 }
 
 Bool is Opaque

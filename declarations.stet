@@ -1,0 +1,39 @@
+// Finds mistakes in how rules are declared. It runs as the caller's program is built, so a rule
+// that could never be judged, or never be met, doesn't get as far as a notice.
+
+import type_parts { Place, Refused }
+import ./rules { Condition, Range, Rule }
+
+// What a field's type can hold, whether or not it's optional.
+internal type Kind = text | date | area | list | other
+
+internal data Declared { name: Str, kind: Kind, rules: [Rule], place: Place? }
+
+internal fn refuse_mistakes(fields: [Declared]) fails Refused {
+  for field in fields {
+    for at, rule in field.rules {
+      mistake = mistake_in(rule, field.kind) else continue
+      fail Refused { message: "Rule {at + 1} on `{field.name}` {mistake}.", at: field.place }
+    }
+  }
+}
+
+fn mistake_in(rule: Rule, kind: Kind) -> Text? {
+  if rule.wording.is_blank() { return "has no wording" }
+
+  match rule.condition {
+    :required => none
+    :length(_) if kind is not :text => "is only for text"
+    :count(_) if kind is not :list => "is only for a list"
+    :date(_) if kind is not :date => "is only for a date"
+    :area(_) if kind is not :area => "is only for an area"
+    :length(range) | :count(range) => mistake_in_range(range, (a, b) => a < b)
+    :date(range) => mistake_in_range(range, (a, b) => a < b)
+    :area(range) => mistake_in_range(range, (a, b) => a.is_smaller_than(b))
+  }
+}
+
+fn mistake_in_range<T>(range: Range<T>, is_less: fn(T, T) -> Bool) -> Text? {
+  if range.low is none and range.high is none { return "has no limits" }
+  if is_less(try range.high, try range.low) { "has its limits the wrong way round" } else { none }
+}

@@ -1,0 +1,39 @@
+#!/bin/sh
+# Builds programs that misuse the package, and expects each to be refused for the right reason.
+set -e
+mkdir -p tmp
+
+refuses() {
+  {
+    echo 'import requisitions { Area, Checked, examine }'
+    echo 'import requisitions/rules'
+    cat
+  } > tmp/misuse.stet
+
+  if stet build tmp/misuse.stet --dev -o tmp/misuse > tmp/misuse.log 2>&1; then
+    echo "built, but should have been refused with: $1"
+    exit 1
+  fi
+
+  grep -qF "$1" tmp/misuse.log || { cat tmp/misuse.log; exit 1; }
+}
+
+# The record is nested, and its list is empty, so no value of it is ever examined.
+refuses 'Rule 1 on `area` is only for text.' <<'END'
+data Lot { area: Area }
+Lot is Checked { area as [rules.length("Shorten it.", at_most: 9)] }
+data Plan { lots: List<Lot> }
+fn main() { _ = examine(Plan { lots: [] }, :acres) }
+END
+
+refuses 'Rule 1 on `lot` is only for a list.' <<'END'
+type Land = lot(Text) | whole
+Land is Checked { lot as [rules.count("Add one.", at_least: 1)] }
+fn main() { _ = examine(Land.whole, :acres) }
+END
+
+refuses "\"1,5 ha\" isn't an area" <<'END'
+fn main() { _ = rules.area_range("Resurvey.", at_least: "1,5 ha") }
+END
+
+rm tmp/misuse.stet tmp/misuse.log

@@ -1,0 +1,73 @@
+import ./rules { area_range, count, date_range, length, required }
+
+// These types are never examined, which would stop the tests from being built.
+
+fn refusal<R: record of Checked>() -> Text {
+  _ = has_sound_fields<R>() catch refused { return refused.message }
+  "accepted"
+}
+
+fn case_refusal<V: variant of Checked>() -> Text {
+  _ = has_sound_cases<V>() catch refused { return refused.message }
+  "accepted"
+}
+
+const new_year = Date { year: 2027, month: 1, day: 1 }
+
+type Name = distinct Text
+
+data Sized<T> { it: T }
+data Counted<T> { it: T }
+data Dated<T> { it: T }
+data Measured<T> { it: T }
+
+Sized<T: Checked> is Checked {
+  it as [required("Give it."), length("Shorten it.", at_most: 9)]
+}
+
+Counted<T: Checked> is Checked { it as [count("Add one.", at_least: 1, at_most: 1)] }
+Dated<T: Checked> is Checked { it as [date_range("Too early.", earliest: new_year)] }
+
+Measured<T: Checked> is Checked {
+  it as [area_range("Resurvey.", at_least: "1 ha", at_most: "10000 m²")]
+}
+
+test "a rule has to fit its field's type" {
+  expect refusal<Sized<Name?>>() == "accepted"
+  expect refusal<Counted<[Int; 2]>>() == "accepted"
+  expect refusal<Dated<Date>>() == "accepted"
+  expect refusal<Measured<Area?>>() == "accepted"
+
+  expect refusal<Sized<List<Text>>>() == "Rule 2 on `it` is only for text."
+  expect refusal<Counted<Text>>() == "Rule 1 on `it` is only for a list."
+  expect refusal<Dated<Moment>>() == "Rule 1 on `it` is only for a date."
+  expect refusal<Measured<F64>>() == "Rule 1 on `it` is only for an area."
+}
+
+data Unworded { name: Text }
+data Unlimited { name: Text }
+data Backwards { area: Area }
+
+Unworded is Checked { name as [required(" ")] }
+Unlimited is Checked { name as [length("Shorten it.")] }
+
+Backwards is Checked {
+  area as [area_range("Resurvey.", at_least: "1 ha", at_most: "2 acres")]
+}
+
+test "a rule needs wording, and a range that something is in" {
+  expect refusal<Unworded>() == "Rule 1 on `name` has no wording."
+  expect refusal<Unlimited>() == "Rule 1 on `name` has no limits."
+  expect refusal<Backwards>() == "Rule 1 on `area` has its limits the wrong way round."
+}
+
+type Empty = unknown | known(Text)
+type Numbered = lot(Int) | whole
+
+Empty is Checked { unknown as [required("Find out.")] }
+Numbered is Checked { lot as [length("Shorten it.", at_most: 9)] }
+
+test "a case's rules have to fit the one value that it holds" {
+  expect case_refusal<Empty>() == "`unknown` can only have rules if it holds exactly one value."
+  expect case_refusal<Numbered>() == "Rule 1 on `lot` is only for text."
+}
