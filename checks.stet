@@ -7,21 +7,25 @@ import ./values { Field, Value }
 
 // Lists a record's checks in the order of its fields. A field's own rules come in the order that
 // they're declared, and before the rules on anything inside it.
-internal fn list_checks(record: Value) -> List<Check> { checks_at("", record, []) }
+internal fn list_checks(record: Value) -> List<Check> { checks_at("", record, [], 0) }
 
-fn checks_at(path: Str, value: Value, rules: [Rule]) -> List<Check> {
+// `rules` are those of the field that `value` is in, `depth` lists down.
+fn checks_at(path: Str, value: Value, rules: [Rule], depth: Size) -> List<Check> {
   from value, rules
 
   var checks = List<Check>()
   for rule in rules {
+    if rule.depth != depth { continue }
     finding = measure(rule.condition, value) else continue
     checks.push(Check { path, wording: rule.wording, finding })
   }
 
   match value {
-    :list(items) => for at, item in items { checks.append(checks_at("{path}[{at + 1}]", item, [])) }
+    :list(items) => for at, item in items {
+      checks.append(checks_at("{path}[{at + 1}]", item, rules, depth + 1))
+    }
     :record(fields) | :choice(_, fields) => for at, field in fields {
-      checks.append(checks_at(path_to_field(path, value, fields, at), field.value, field.rules))
+      checks.append(checks_at(path_to_field(path, value, fields, at), field.value, field.rules, 0))
     }
     :absent | :text(_) | :date(_) | :area(_) | :other => {}
   }

@@ -5,7 +5,7 @@ import type_parts { Place, Refused }
 import ./rules { Condition, Range, Rule }
 
 // What a field's type can hold, whether or not it's optional.
-internal type Kind = text | date | area | list | other
+internal type Kind = text | date | area | list(Kind) | other
 
 internal data Declared { name: Str, kind: Kind, rules: [Rule], place: Place? }
 
@@ -18,19 +18,26 @@ internal fn refuse_mistakes(fields: [Declared]) fails Refused {
   }
 }
 
-fn mistake_in(rule: Rule, kind: Kind) -> Text? {
+fn mistake_in(rule: Rule, field_kind: Kind) -> Text? {
   if rule.wording.is_blank() { return "has no wording" }
+  kind = kind_at_depth(field_kind, rule.depth) else return "is only for a list's items"
 
   match rule.condition {
     :required => none
     :length(_) if kind is not :text => "is only for text"
-    :count(_) if kind is not :list => "is only for a list"
+    :count(_) if kind is not :list(_) => "is only for a list"
     :date(_) if kind is not :date => "is only for a date"
     :area(_) if kind is not :area => "is only for an area"
     :length(range) | :count(range) => mistake_in_range(range, (a, b) => a < b)
     :date(range) => mistake_in_range(range, (a, b) => a < b)
     :area(range) => mistake_in_range(range, (a, b) => a.is_smaller_than(b))
   }
+}
+
+fn kind_at_depth(kind: Kind, depth: Size) -> Kind? {
+  if depth == 0 { return kind }
+  :list(item) = kind else return none
+  kind_at_depth(item, depth - 1)
 }
 
 fn mistake_in_range<T>(range: Range<T>, is_less: fn(T, T) -> Bool) -> Text? {

@@ -7,7 +7,13 @@ pub module
 import time { Date }
 import ./area { Area }
 
-pub type Rule { internal readonly condition: Condition, internal readonly wording: Text }
+pub type Rule {
+  internal readonly condition: Condition,
+  internal readonly wording: Text,
+
+  // How many lists deep it applies: 0 for the field itself, 1 for each of its items, and so on.
+  internal readonly depth: Size = 0,
+}
 
 internal type Condition =
   | required
@@ -42,3 +48,6 @@ pub fn area_range(wording: Str, at_least: Area? = none, at_most: Area? = none) -
     uses nothing {
   Rule { condition: :area(Range { low: at_least, high: at_most }), wording }
 }
+
+// Applies a rule to each item of a list, and not to the list itself.
+pub fn each_item(rule: Rule) -> Rule uses nothing { Rule { ..rule, depth: rule.depth + 1 } }

@@ -121,17 +121,17 @@ Optional<T: Checked> is Checked {
 
 List<T: Checked> is Checked {
   fn as_value(self) -> Value { list_of(self) }
-  fn kind() -> Kind { :list }
+  fn kind() -> Kind { :list(T.kind()) }
 }
 
 Slice<T: Checked> is Checked {
   fn as_value(self) -> Value { list_of(self) }
-  fn kind() -> Kind { :list }
+  fn kind() -> Kind { :list(T.kind()) }
 }
 
 Array<T: Checked, n> is Checked {
   fn as_value(self) -> Value { list_of(self) }
-  fn kind() -> Kind { :list }
+  fn kind() -> Kind { :list(T.kind()) }
 }
 
 fn list_of(items: [any Checked]) -> Value { :list(items.map(item => Checked.as_value(item))) }

@@ -1,4 +1,4 @@
-import ./rules { area_range, count, date_range, length, required }
+import ./rules { area_range, count, date_range, each_item, length, required }
 
 // These types are never examined, which would stop the tests from being built.
 
@@ -42,6 +42,16 @@ test "a rule has to fit its field's type" {
   expect refusal<Counted<Text>>() == "Rule 1 on `it` is only for a list."
   expect refusal<Dated<Moment>>() == "Rule 1 on `it` is only for a date."
   expect refusal<Measured<F64>>() == "Rule 1 on `it` is only for an area."
+}
+
+data Listed<T> { it: T }
+
+Listed<T: Checked> is Checked { it as [each_item(length("Shorten it.", at_most: 9))] }
+
+test "a rule for each item has to fit the items" {
+  expect refusal<Listed<List<Text?>?>>() == "accepted"
+  expect refusal<Listed<Text>>() == "Rule 1 on `it` is only for a list's items."
+  expect refusal<Listed<List<List<Text>>>>() == "Rule 1 on `it` is only for text."
 }
 
 data Unworded { name: Text }

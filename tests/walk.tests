@@ -2,7 +2,7 @@
 
 import requisitions { Area, Checked }
 import time
-import requisitions/rules { required }
+import requisitions/rules { count, each_item, required }
 import ./helpers { notice_for, faulted }
 
 data Party { name: Text, address: Text? }
@@ -135,4 +135,22 @@ Lot is Checked {
 test "a record can hold others of its own type" {
   lot = Lot { name: "A", parts: [Lot { name: "", parts: [Lot { name: "B" }, Lot { name: "" }] }] }
   expect faulted(lot) == ["parts[1].name", "parts[1].parts[2].name"]
+}
+
+data Schedule { witnesses: List<Party?>, pages: List<List<Text>> }
+
+Schedule is Checked {
+  may read
+  witnesses as [each_item(required("Name the witness.")), count("Two witnesses.", at_most: 2)]
+  pages as [each_item(each_item(required("Fill in the line."))), each_item(required("Drop it."))]
+}
+
+test "a list's own rules come first, and then each item's with what's inside it" {
+  schedule = Schedule {
+    witnesses: [Party { ..ann, name: "" }, none, ann],
+    pages: [["a", ""], [], [""]],
+  }
+
+  expect faulted(schedule)
+    == ["witnesses", "witnesses[1].name", "witnesses[2]", "pages[1][2]", "pages[2]", "pages[3][1]"]
 }
