@@ -53,13 +53,29 @@ fn path_to_field(path: Str, parent: Value, fields: [Field], at: Size) -> Text {
 fn measure(condition: Condition, value: Value) -> Finding? {
   match (condition, value) {
     (:required, _) => :presence(is_given(value))
+    (:includes(_, _), :absent) => :presence(false)
     (_, :absent) => none
+    (:includes(name, wanted), :list(items)) =>
+      :presence(items.any(item => has_field(item, name, wanted)))
     (:length(range), :text(text)) => :length(unicode.grapheme_count(visible_part(text)), range)
     (:count(range), :list(items)) => :count(items.size, range)
     (:date(range), :date(date)) => :date(date, range)
     (:area(range), :area(area)) => :area(area, range)
     else => panic("the build refuses a rule that doesn't fit its field's type")
   }
+}
+
+fn has_field(item: Value, name: Str, wanted: Str) -> Bool {
+  :record(fields) = item else return false
+  value_named(fields, name) is :text(found) | :choice(found, _) and found == wanted
+}
+
+fn value_named(fields: [Field], name: Str) -> read Value {
+  from fields
+
+  field = fields.first_where(field => field.name == name)
+    else panic("the build refuses a rule that names no field")
+  field.value
 }
 
 fn is_given(value: Value) -> Bool {

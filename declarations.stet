@@ -5,7 +5,14 @@ import type_parts { Place, Refused }
 import ./rules { Condition, Range, Rule }
 
 // What a field's type can hold, whether or not it's optional.
-internal type Kind = text | date | area | list(Kind) | other
+internal type Kind =
+  | text
+  | date
+  | area
+  | list(Kind)
+  | record(fields: Map<Text, Kind>)
+  | choice(cases: List<Text>)
+  | other
 
 internal data Declared { name: Str, kind: Kind, rules: [Rule], place: Place? }
 
@@ -24,6 +31,7 @@ fn mistake_in(rule: Rule, field_kind: Kind) -> Text? {
 
   match rule.condition {
     :required => none
+    :includes(field, value) => mistake_in_includes(kind, field, value)
     :length(_) if kind is not :text => "is only for text"
     :count(_) if kind is not :list(_) => "is only for a list"
     :date(_) if kind is not :date => "is only for a date"
@@ -38,6 +46,17 @@ fn kind_at_depth(kind: Kind, depth: Size) -> Kind? {
   if depth == 0 { return kind }
   :list(item) = kind else return none
   kind_at_depth(item, depth - 1)
+}
+
+fn mistake_in_includes(kind: Kind, field: Str, value: Str) -> Text? {
+  :list(:record(fields)) = kind else return "is only for a list of records"
+  field_kind = fields.get(field) else return "names `{field}`, which the list's items don't have"
+
+  match field_kind {
+    :text => none
+    :choice(cases) if cases.any(name => name == value) => none
+    else => "asks for \"{value}\", which `{field}` can never be"
+  }
 }
 
 fn mistake_in_range<T>(range: Range<T>, is_less: fn(T, T) -> Bool) -> Text? {

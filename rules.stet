@@ -1,6 +1,6 @@
 // The rules that a record can declare on its fields. Each takes the wording that a notice gives
-// when it's broken. An optional field that's left out breaks `required` and no other rule. A
-// range includes its limits.
+// when it's broken. An optional field that's left out breaks only `required` and `includes`.
+// A range's limits are inside it.
 
 pub module
 
@@ -17,6 +17,7 @@ pub type Rule {
 
 internal type Condition =
   | required
+  | includes(field: Text, value: Text)
   | length(Range<Int>)
   | count(Range<Int>)
   | date(Range<Date>)
@@ -27,6 +28,12 @@ internal data Range<T> { low: T?, high: T? }
 
 // The field has to be given: not none, blank text or an empty list.
 pub fn required(wording: Str) -> Rule uses nothing { Rule { condition: :required, wording } }
+
+// A list of records needs one whose `field` is `value`, such as a party whose "role" is "lessor".
+// That field is a text, or a variant with a case of that name.
+pub fn includes(wording: Str, field: Str, value: Str) -> Rule uses nothing {
+  Rule { condition: :includes(field, value), wording }
+}
 
 // Limits a text's characters, as a reader would count them, leaving out spaces at its ends.
 pub fn length(wording: Str, at_least: Size? = none, at_most: Size? = none) -> Rule uses nothing {

@@ -29,7 +29,9 @@ pub trait Checked reads {
 
   // With a default, a record whose line forgot `may read` would pass without being looked at.
   internal as_value(self) -> Value uses nothing
-  internal kind() -> Kind uses nothing
+
+  // A record may hold others of its own type, so this lists fields only `levels` records deep.
+  internal kind(levels: Size) -> Kind uses nothing
 }
 
 // Naming one of these for a type stops the build if its rules are wrongly declared.
@@ -40,7 +42,7 @@ fn has_sound_fields<R: record of Checked>() -> Bool fails Refused {
   var fields = List<Declared>()
   for part<F> in R {
     rules = part.note else []
-    fields.push(Declared { name: part.name, kind: F.kind(), rules, place: part.place })
+    fields.push(Declared { name: part.name, kind: F.kind(1), rules, place: part.place })
   }
 
   refuse_mistakes(fields)
@@ -56,7 +58,7 @@ fn has_sound_cases<V: variant of Checked>() -> Bool fails Refused {
     }
 
     for _<F> in case {
-      refuse_mistakes([Declared { name: case.name, kind: F.kind(), rules, place: case.place }])
+      refuse_mistakes([Declared { name: case.name, kind: F.kind(1), rules, place: case.place }])
     }
   }
 
@@ -75,7 +77,12 @@ every record of Checked is Checked {
     :record(fields)
   }
 
-  fn kind() -> Kind { :other }
+  fn kind(levels: Size) -> Kind {
+    if levels == 0 { return :other }
+    var fields = Map<Text, Kind>()
+    for part<F> in Self { fields[part.name] = F.kind(levels - 1) }
+    :record(fields)
+  }
 }
 
 // A case's rules are about the value that it holds.
@@ -95,7 +102,11 @@ every variant of Checked is Checked {
     }
   }
 
-  fn kind() -> Kind { :other }
+  fn kind(_: Size) -> Kind {
+    var names = List<Text>()
+    for case in Self { names.push(case.name) }
+    :choice(names)
+  }
 }
 
 // A refined type, a distinct type or a Box is checked as the value inside it.
@@ -105,8 +116,8 @@ every wrapper of Checked is Checked {
     panic("a wrapper has one part")
   }
 
-  fn kind() -> Kind {
-    for _<F> in Self { return F.kind() }
+  fn kind(levels: Size) -> Kind {
+    for _<F> in Self { return F.kind(levels) }
     panic("a wrapper has one part")
   }
 }
@@ -116,44 +127,44 @@ Optional<T: Checked> is Checked {
     if self is some(given) { Checked.as_value(given) } else { :absent }
   }
 
-  fn kind() -> Kind { T.kind() }
+  fn kind(levels: Size) -> Kind { T.kind(levels) }
 }
 
 List<T: Checked> is Checked {
   fn as_value(self) -> Value { list_of(self) }
-  fn kind() -> Kind { :list(T.kind()) }
+  fn kind(levels: Size) -> Kind { :list(T.kind(levels)) }
 }
 
 Slice<T: Checked> is Checked {
   fn as_value(self) -> Value { list_of(self) }
-  fn kind() -> Kind { :list(T.kind()) }
+  fn kind(levels: Size) -> Kind { :list(T.kind(levels)) }
 }
 
 Array<T: Checked, n> is Checked {
   fn as_value(self) -> Value { list_of(self) }
-  fn kind() -> Kind { :list(T.kind()) }
+  fn kind(levels: Size) -> Kind { :list(T.kind(levels)) }
 }
 
 fn list_of(items: [any Checked]) -> Value { :list(items.map(item => Checked.as_value(item))) }
 
 Text is Checked {
   fn as_value(self) -> Value { :text(self) }
-  fn kind() -> Kind { :text }
+  fn kind(_: Size) -> Kind { :text }
 }
 
 Str is Checked {
   fn as_value(self) -> Value { :text(self) }
-  fn kind() -> Kind { :text }
+  fn kind(_: Size) -> Kind { :text }
 }
 
 Date is Checked {
   fn as_value(self) -> Value { :date(self) }
-  fn kind() -> Kind { :date }
+  fn kind(_: Size) -> Kind { :date }
 }
 
 Area is Checked {
   fn as_value(self) -> Value { :area(self) }
-  fn kind() -> Kind { :area }
+  fn kind(_: Size) -> Kind { :area }
 }
 
 // The types that have nothing inside them to check.
@@ -161,12 +172,12 @@ trait Opaque {}
 
 every Decimal is Checked {
   fn as_value(self) -> Value { :other }
-  fn kind() -> Kind { :other }
+  fn kind(_: Size) -> Kind { :other }
 }
 
 every Opaque is Checked {
   fn as_value(self) -> Value { :other }
-  fn kind() -> Kind { :other }
+  fn kind(_: Size) -> Kind { :other }
 }
 
 Bool is Opaque

@@ -1,4 +1,4 @@
-import ./rules { area_range, count, date_range, each_item, length, required }
+import ./rules { area_range, count, date_range, each_item, includes, length, required }
 
 // These types are never examined, which would stop the tests from being built.
 
@@ -52,6 +52,24 @@ test "a rule for each item has to fit the items" {
   expect refusal<Listed<List<Text?>?>>() == "accepted"
   expect refusal<Listed<Text>>() == "Rule 1 on `it` is only for a list's items."
   expect refusal<Listed<List<List<Text>>>>() == "Rule 1 on `it` is only for text."
+}
+
+type Role = lessor | lessee
+type Side = buyer | seller
+
+data Cast<T> { it: T }
+data Playing<T> { role: T, understudies: List<Playing<T>> }
+
+Cast<T: Checked> is Checked { it as [includes("Name a lessor.", "role", "lessor")] }
+
+test "a required party has to be one that the list could hold" {
+  expect refusal<Cast<List<Playing<Role>>>>() == "accepted"
+  expect refusal<Cast<List<Playing<Text?>>>>() == "accepted"
+  expect refusal<Cast<List<Role>>>() == "Rule 1 on `it` is only for a list of records."
+  expect refusal<Cast<List<(Role, Text)>>>()
+    == "Rule 1 on `it` names `role`, which the list's items don't have."
+  expect refusal<Cast<List<Playing<Side>>>>()
+    == "Rule 1 on `it` asks for \"lessor\", which `role` can never be."
 }
 
 data Unworded { name: Text }
