@@ -2,30 +2,33 @@
 
 import unicode
 import ./judging { Check, Finding }
-import ./rules { Condition, Rule }
+import ./rules { Condition, Range, Rule }
 import ./values { Field, Value }
 
 // Lists a record's checks in the order of its fields. A field's own rules come in the order that
 // they're declared, and before the rules on anything inside it.
-internal fn list_checks(record: Value) -> List<Check> { checks_at("", record, [], 0) }
+internal fn list_checks(record: Value) -> List<Check> { checks_at("", record, Scope {}) }
 
-// `rules` are those of the field that `value` is in, `depth` lists down.
-fn checks_at(path: Str, value: Value, rules: [Rule], depth: Size) -> List<Check> {
-  from value, rules
+// The field that a value is in: its rules, the fields of its record, and how many lists down it is.
+data Scope { rules: [Rule] = [], siblings: [Field] = [], depth: Size = 0 }
+
+fn checks_at(path: Str, value: Value, scope: Scope) -> List<Check> {
+  from value, scope
 
   var checks = List<Check>()
-  for rule in rules {
-    if rule.depth != depth { continue }
-    finding = measure(rule.condition, value) else continue
+  for rule in scope.rules {
+    if rule.depth != scope.depth { continue }
+    finding = measure(rule.condition, value, scope.siblings) else continue
     checks.push(Check { path, wording: rule.wording, finding })
   }
 
   match value {
     :list(items) => for at, item in items {
-      checks.append(checks_at("{path}[{at + 1}]", item, rules, depth + 1))
+      checks.append(checks_at("{path}[{at + 1}]", item, Scope { ..scope, depth: scope.depth + 1 }))
     }
     :record(fields) | :choice(_, fields) => for at, field in fields {
-      checks.append(checks_at(path_to_field(path, value, fields, at), field.value, field.rules, 0))
+      inner = Scope { rules: field.rules, siblings: fields }
+      checks.append(checks_at(path_to_field(path, value, fields, at), field.value, inner))
     }
     :absent | :text(_) | :date(_) | :area(_) | :other => {}
   }
@@ -49,8 +52,8 @@ fn path_to_field(path: Str, parent: Value, fields: [Field], at: Size) -> Text {
   path
 }
 
-// Returns none if the rule doesn't apply, because the value was left out.
-fn measure(condition: Condition, value: Value) -> Finding? {
+// Returns none if the rule doesn't apply, because a value that it's about was left out.
+fn measure(condition: Condition, value: Value, siblings: [Field]) -> Finding? {
   match (condition, value) {
     (:required, _) => :presence(is_given(value))
     (:includes(_, _), :absent) => :presence(false)
@@ -60,6 +63,14 @@ fn measure(condition: Condition, value: Value) -> Finding? {
     (:length(range), :text(text)) => :length(unicode.grapheme_count(visible_part(text)), range)
     (:count(range), :list(items)) => :count(items.size, range)
     (:date(range), :date(date)) => :date(date, range)
+    (:not_before(name), :date(date)) => {
+      :date(other) = value_named(siblings, name) else return none
+      :date(date, Range { low: other, high: none })
+    }
+    (:not_after(name), :date(date)) => {
+      :date(other) = value_named(siblings, name) else return none
+      :date(date, Range { low: none, high: other })
+    }
     (:area(range), :area(area)) => :area(area, range)
     else => panic("the build refuses a rule that doesn't fit its field's type")
   }

@@ -19,25 +19,30 @@ internal data Declared { name: Str, kind: Kind, rules: [Rule], place: Place? }
 internal fn refuse_mistakes(fields: [Declared]) fails Refused {
   for field in fields {
     for at, rule in field.rules {
-      mistake = mistake_in(rule, field.kind) else continue
+      mistake = mistake_in(rule, field, fields) else continue
       fail Refused { message: "Rule {at + 1} on `{field.name}` {mistake}.", at: field.place }
     }
   }
 }
 
-fn mistake_in(rule: Rule, field_kind: Kind) -> Text? {
+fn mistake_in(rule: Rule, on: Declared, siblings: [Declared]) -> Text? {
   if rule.wording.is_blank() { return "has no wording" }
-  kind = kind_at_depth(field_kind, rule.depth) else return "is only for a list's items"
+  kind = kind_at_depth(on.kind, rule.depth) else return "is only for a list's items"
 
   match rule.condition {
     :required => none
     :includes(field, value) => mistake_in_includes(kind, field, value)
     :length(_) if kind is not :text => "is only for text"
     :count(_) if kind is not :list(_) => "is only for a list"
-    :date(_) if kind is not :date => "is only for a date"
+    :date(_) | :not_before(_) | :not_after(_) if kind is not :date => "is only for a date"
     :area(_) if kind is not :area => "is only for an area"
     :length(range) | :count(range) => mistake_in_range(range, (a, b) => a < b)
     :date(range) => mistake_in_range(range, (a, b) => a < b)
+    :not_before(name) | :not_after(name) => {
+      is_other_date =
+        name != on.name and siblings.any(other => other.name == name and other.kind is :date)
+      if is_other_date { none } else { "names `{name}`, which isn't another date in its record" }
+    }
     :area(range) => mistake_in_range(range, (a, b) => a.is_smaller_than(b))
   }
 }

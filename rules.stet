@@ -21,6 +21,8 @@ internal type Condition =
   | length(Range<Int>)
   | count(Range<Int>)
   | date(Range<Date>)
+  | not_before(field: Text)
+  | not_after(field: Text)
   | area(Range<Area>)
 
 // Both ends are inside the range. None means that there's no limit on that side.
@@ -48,6 +50,16 @@ pub fn count(wording: Str, at_least: Size? = none, at_most: Size? = none) -> Rul
 // Limits a date.
 pub fn date_range(wording: Str, earliest: Date? = none, latest: Date? = none) -> Rule uses nothing {
   Rule { condition: :date(Range { low: earliest, high: latest }), wording }
+}
+
+// A date can't be earlier than another `field` of the same record, if that one is given.
+pub fn not_before(wording: Str, field: Str) -> Rule uses nothing {
+  Rule { condition: :not_before(field), wording }
+}
+
+// A date can't be later than another `field` of the same record, if that one is given.
+pub fn not_after(wording: Str, field: Str) -> Rule uses nothing {
+  Rule { condition: :not_after(field), wording }
 }
 
 // Limits an area, which may be lodged in any unit.

@@ -1,4 +1,6 @@
-import ./rules { area_range, count, date_range, each_item, includes, length, required }
+import ./rules {
+  area_range, count, date_range, each_item, includes, length, not_after, not_before, required,
+}
 
 // These types are never examined, which would stop the tests from being built.
 
@@ -70,6 +72,22 @@ test "a required party has to be one that the list could hold" {
     == "Rule 1 on `it` names `role`, which the list's items don't have."
   expect refusal<Cast<List<Playing<Side>>>>()
     == "Rule 1 on `it` asks for \"lessor\", which `role` can never be."
+}
+
+data Term<Start, End> { start: Start, end: End }
+data Misspelled { start: Date, end: Date }
+data Circular { end: Date }
+
+Term<Start: Checked, End: Checked> is Checked { end as [not_before("Too early.", "start")] }
+Misspelled is Checked { start as [not_after("Too late.", "ends")] }
+Circular is Checked { end as [not_after("Too late.", "end")] }
+
+test "a date can only be compared with another date in its record" {
+  expect refusal<Term<Date?, Date>>() == "accepted"
+  expect refusal<Term<Date, Text>>() == "Rule 1 on `end` is only for a date."
+  expect refusal<Term<Text, Date>>().contains("names `start`, which isn't another date")
+  expect refusal<Misspelled>().contains("names `ends`, which isn't another date")
+  expect refusal<Circular>().contains("names `end`, which isn't another date")
 }
 
 data Unworded { name: Text }

@@ -2,7 +2,9 @@
 
 import requisitions { Area, Checked, examine }
 import time { Date }
-import requisitions/rules { area_range, count, date_range, length, required }
+import requisitions/rules {
+  area_range, count, date_range, each_item, length, not_after, not_before, required,
+}
 import ./helpers { day, faulted, notice_for }
 
 data Easement {
@@ -101,4 +103,32 @@ test "blank text breaks each rule that it doesn't meet, and a range may have one
     """
   expect notice_for(Note { text: "0123456789" }).requisitions.map(found => found.particulars)
     == ["Lodged: 10 characters. Maximum: 9 characters."]
+}
+
+data Term { starts: Date?, reviews: List<Date> = [], ends: Date? }
+
+Term is Checked {
+  may read
+  reviews as [each_item(not_after("Review the rent within the term.", field: "ends"))]
+  ends as [not_before("End the term after it starts.", field: "starts")]
+}
+
+test "a date can be limited by another field, and may be the same day" {
+  june = day("2027-06-01")
+  expect notice_for(Term { starts: june, reviews: [june], ends: june }).is_empty()
+
+  reversed = Term { starts: june, reviews: [day("2027-01-01"), june], ends: day("2027-05-31") }
+  expect "{notice_for(reversed)}" == """
+    1. reviews[2]: Review the rent within the term.
+       Lodged: 2027-06-01. Latest: 2027-05-31.
+    2. ends: End the term after it starts.
+       Lodged: 2027-05-31. Earliest: 2027-06-01.
+
+    """
+}
+
+test "a date that's left out limits nothing" {
+  expect notice_for(Term { starts: none, ends: day("0001-01-01") }).is_empty()
+  expect notice_for(Term { starts: day("2027-06-01"), reviews: [day("9999-12-31")], ends: none })
+    .is_empty()
 }
