@@ -72,6 +72,7 @@ fn measure(condition: Condition, value: Value, siblings: [Field]) -> Finding? {
       :date(date, Range { low: none, high: other })
     }
     (:area(range), :area(area)) => :area(area, range)
+    (:registered_title, :text(number)) => :title(number)
     else => panic("the build refuses a rule that doesn't fit its field's type")
   }
 }

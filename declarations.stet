@@ -30,12 +30,12 @@ fn mistake_in(rule: Rule, on: Declared, siblings: [Declared]) -> Text? {
   kind = kind_at_depth(on.kind, rule.depth) else return "is only for a list's items"
 
   match rule.condition {
-    :required => none
     :includes(field, value) => mistake_in_includes(kind, field, value)
-    :length(_) if kind is not :text => "is only for text"
+    :length(_) | :registered_title if kind is not :text => "is only for text"
     :count(_) if kind is not :list(_) => "is only for a list"
     :date(_) | :not_before(_) | :not_after(_) if kind is not :date => "is only for a date"
     :area(_) if kind is not :area => "is only for an area"
+    :required | :registered_title => none
     :length(range) | :count(range) => mistake_in_range(range, (a, b) => a < b)
     :date(range) => mistake_in_range(range, (a, b) => a < b)
     :not_before(name) | :not_after(name) => {

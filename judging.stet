@@ -1,6 +1,7 @@
 // Decides which rules are broken, and writes a requisition for each.
 
 import time { Date }
+import unicode
 import ./area { Area, Unit }
 import ./notice { Notice }
 import ./rules { Range }
@@ -15,9 +16,40 @@ internal type Finding =
   | count(Int, Range<Int>)
   | date(Date, Range<Date>)
   | area(Area, Range<Area>)
+  | title(Str)
 
-internal fn write_notice(checks: [Check], unit: Unit) -> Notice {
-  spec broken = checks.filter(check => not is_acceptable(check.finding))
+// Returns the title numbers that the register has, among those in `checks`. Each is asked about
+// once, so a notice can't both accept and reject it.
+internal fn confirm_titles<E>(
+  checks: [Check],
+  title_exists: readonly fn(Str) -> Bool fails E,
+) -> Set<Text> fails E {
+  claim if succeeds {
+    every check in checks {
+      if check.finding is :title(number) and title_exists(number) returns exists {
+        result.has(number) == exists
+      }
+    }
+  }
+
+  var confirmed = Set<Text>(), denied = Set<Text>()
+  for at, check in checks {
+    invariant every number in confirmed { title_exists(number) returns true }
+    invariant every number in denied { title_exists(number) returns false }
+    invariant every earlier in checks[..at] {
+      if earlier.finding is :title(number) { confirmed.has(number) or denied.has(number) }
+    }
+
+    :title(number) = check.finding else continue
+    if confirmed.has(number) or denied.has(number) { continue }
+    if title_exists(number) { confirmed.add(number) } else { denied.add(number) }
+  }
+
+  confirmed
+}
+
+internal fn write_notice(checks: [Check], confirmed: Set<Text>, unit: Unit) -> Notice {
+  spec broken = checks.filter(check => not is_acceptable(check.finding, confirmed))
 
   // Each broken rule gives one requisition, in order, and nothing else gives any.
   claim result.requisitions.size == broken.size
@@ -26,11 +58,11 @@ internal fn write_notice(checks: [Check], unit: Unit) -> Notice {
   }
 
   // Nobody is told that all is well when it isn't, or the other way round.
-  claim result.is_empty() == every check in checks { is_acceptable(check.finding) }
+  claim result.is_empty() == every check in checks { is_acceptable(check.finding, confirmed) }
 
   var notice = Notice()
   for check in checks {
-    if is_broken(check.finding) {
+    if is_broken(check.finding, confirmed) {
       notice.add(check.path, check.wording, particulars(check.finding, unit))
     }
   }
@@ -40,7 +72,7 @@ internal fn write_notice(checks: [Check], unit: Unit) -> Notice {
 
 // An area is judged by its true size, so being past a limit by any amount counts, and its unit
 // never does.
-spec fn is_acceptable(finding: Finding) -> Bool {
+spec fn is_acceptable(finding: Finding, confirmed: Set<Text>) -> Bool {
   match finding {
     :presence(is_present) => is_present
     :length(size, range) | :count(size, range) =>
@@ -49,17 +81,19 @@ spec fn is_acceptable(finding: Finding) -> Bool {
     :area(area, range) => {
       (range.low else area).true_size() <= area.true_size() <= (range.high else area).true_size()
     }
+    :title(number) => confirmed.has(number)
   }
 }
 
-fn is_broken(finding: Finding) -> Bool {
-  claim result == not is_acceptable(finding)
+fn is_broken(finding: Finding, confirmed: Set<Text>) -> Bool {
+  claim result == not is_acceptable(finding, confirmed)
 
   match finding {
     :presence(is_present) => not is_present
     :length(size, range) | :count(size, range) => is_outside(size, range, (a, b) => a < b)
     :date(date, range) => is_outside(date, range, (a, b) => a < b)
     :area(area, range) => is_outside(area, range, (a, b) => a.is_smaller_than(b))
+    :title(number) => not confirmed.has(number)
   }
 }
 
@@ -76,6 +110,7 @@ fn particulars(finding: Finding, unit: Unit) -> Text? {
     :count(size, range) => describe(size, range, n => "{n}")
     :date(date, range) => describe(date, range, day => "{day}", "Earliest", "Latest")
     :area(area, range) => describe(area, range, size => size.text_in(unit))
+    :title(number) => "Lodged: {quoted(number)}."
   }
 }
 
@@ -90,4 +125,19 @@ fn describe<T>(
   if range.low is some(low) { text.add(" {low_label}: {show(low)}.") }
   if range.high is some(high) { text.add(" {high_label}: {show(high)}.") }
   text
+}
+
+// Lodged text mustn't be able to add lines to a notice, or to hide what's wrong with it.
+fn quoted(text: Str) -> Text {
+  var escaped = ""
+  for c in text.chars {
+    if c.is_unsafe_to_print() or unicode.is_default_ignorable(c) or (c.is_space() and c != ' ') {
+      escaped.add("\\u\{{Int(c).hex(1)}}")
+    } else {
+      if c is '"' | '\\' { escaped.push('\\') }
+      escaped.push_char(c)
+    }
+  }
+
+  "\"{escaped}\""
 }

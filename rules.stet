@@ -24,6 +24,7 @@ internal type Condition =
   | not_before(field: Text)
   | not_after(field: Text)
   | area(Range<Area>)
+  | registered_title
 
 // Both ends are inside the range. None means that there's no limit on that side.
 internal data Range<T> { low: T?, high: T? }
@@ -66,6 +67,11 @@ pub fn not_after(wording: Str, field: Str) -> Rule uses nothing {
 pub fn area_range(wording: Str, at_least: Area? = none, at_most: Area? = none) -> Rule
     uses nothing {
   Rule { condition: :area(Range { low: at_least, high: at_most }), wording }
+}
+
+// A text is a title number that the caller's register has.
+pub fn registered_title(wording: Str) -> Rule uses nothing {
+  Rule { condition: :registered_title, wording }
 }
 
 // Applies a rule to each item of a list, and not to the list itself.

@@ -1,5 +1,6 @@
 import ./rules {
-  area_range, count, date_range, each_item, includes, length, not_after, not_before, required,
+  area_range, count, date_range, each_item, includes, length, not_after, not_before,
+  registered_title, required,
 }
 
 // These types are never examined, which would stop the tests from being built.
@@ -20,6 +21,7 @@ type Name = distinct Text
 
 data Sized<T> { it: T }
 data Counted<T> { it: T }
+data Titled<T> { it: T }
 data Dated<T> { it: T }
 data Measured<T> { it: T }
 
@@ -28,6 +30,7 @@ Sized<T: Checked> is Checked {
 }
 
 Counted<T: Checked> is Checked { it as [count("Add one.", at_least: 1, at_most: 1)] }
+Titled<T: Checked> is Checked { it as [registered_title("No such title.")] }
 Dated<T: Checked> is Checked { it as [date_range("Too early.", earliest: new_year)] }
 
 Measured<T: Checked> is Checked {
@@ -42,6 +45,7 @@ test "a rule has to fit its field's type" {
 
   expect refusal<Sized<List<Text>>>() == "Rule 2 on `it` is only for text."
   expect refusal<Counted<Text>>() == "Rule 1 on `it` is only for a list."
+  expect refusal<Titled<Int>>() == "Rule 1 on `it` is only for text."
   expect refusal<Dated<Moment>>() == "Rule 1 on `it` is only for a date."
   expect refusal<Measured<F64>>() == "Rule 1 on `it` is only for an area."
 }

@@ -23,17 +23,30 @@ refuses 'Rule 1 on `area` is only for text.' <<'END'
 data Lot { area: Area }
 Lot is Checked { area as [rules.length("Shorten it.", at_most: 9)] }
 data Plan { lots: List<Lot> }
-fn main() { _ = examine(Plan { lots: [] }, :acres) }
+fn main() { _ = examine(Plan { lots: [] }, :acres, _ => true) }
 END
 
 refuses 'Rule 1 on `lot` is only for a list.' <<'END'
 type Land = lot(Text) | whole
 Land is Checked { lot as [rules.count("Add one.", at_least: 1)] }
-fn main() { _ = examine(Land.whole, :acres) }
+fn main() { _ = examine(Land.whole, :acres, _ => true) }
 END
 
 refuses "\"1,5 ha\" isn't an area" <<'END'
 fn main() { _ = rules.area_range("Resurvey.", at_least: "1,5 ha") }
+END
+
+# The lookup may check, but never change anything.
+refuses 'readonly' <<'END'
+import io
+data Caveat { title: Text }
+Caveat is Checked { title as [rules.registered_title("No such title.")] }
+fn main() {
+  _ = examine(Caveat { title: "A1" }, :acres, number => {
+    io.save("titles.txt", number)
+    true
+  })
+}
 END
 
 rm tmp/misuse.stet tmp/misuse.log

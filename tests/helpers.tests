@@ -1,7 +1,9 @@
 import requisitions { Checked, Notice }
 import time { Date }
 
-pub fn notice_for(instrument: any Checked) -> Notice { requisitions.examine(instrument, :hectares) }
+pub fn notice_for(instrument: any Checked) -> Notice {
+  requisitions.examine(instrument, :hectares, _ => false)
+}
 
 // The paths in the instrument's notice.
 pub fn faulted(instrument: any Checked) -> List<Text> {

@@ -70,7 +70,7 @@ test is_area_allowed {
 
 test "a requisition gives what was lodged and the limits, with areas in the notice's unit" {
   easement = Easement { purpose: "a", owners: [], signed: day("2027-01-07"), area: "0.4 ha" }
-  expect "{examine(easement, :acres)}" == """
+  expect "{examine(easement, :acres, _ => false)}" == """
     1. purpose: Describe the purpose.
        Lodged: 1 character. Minimum: 3 characters. Maximum: 5 characters.
     2. owners: Name one or two owners.

@@ -1,0 +1,67 @@
+// Asking the caller's register about title numbers.
+
+import requisitions { Checked, Notice, examine }
+import requisitions/rules { each_item, registered_title }
+
+port Register {
+  has_title(number: Str) readonly within 5s -> Bool
+}
+
+type FakeRegister { titles: Set<Text> }
+
+FakeRegister is Register {
+  fn has_title(self, number: Str) -> Register.has_title { :ok(@titles.has(number)) }
+}
+
+with Register = FakeRegister { titles: Set.of(["A1", "B2"]) }
+
+data Easement { burdened: Text?, benefited: List<Text> = [], reference: Text = "Z9" }
+
+Easement is Checked {
+  may read
+  burdened as [registered_title("The burdened land isn't registered.")]
+  benefited as [each_item(registered_title("The benefited land isn't registered."))]
+}
+
+fn examined(easement: Easement) -> Notice {
+  examine(easement, :hectares, number => {
+    :ok(exists) = Register.has_title(number) else fail NoAnswer {}
+    exists
+  })
+}
+
+test "an unknown title is faulted wherever it's named, and each is asked about once" {
+  notice = examined(Easement { burdened: "X7", benefited: ["A1", "X7", "A1", "b2", ""] })
+  expect "{notice}" == """
+    1. burdened: The burdened land isn't registered.
+       Lodged: "X7".
+    2. benefited[2]: The benefited land isn't registered.
+       Lodged: "X7".
+    3. benefited[4]: The benefited land isn't registered.
+       Lodged: "b2".
+    4. benefited[5]: The benefited land isn't registered.
+       Lodged: "".
+
+    """
+  expect Register.has_title.calls.map(call => call.args.number) == ["X7", "A1", "b2", ""]
+}
+
+test "the register isn't asked if no title is named" {
+  expect examined(Easement { burdened: none }).is_empty()
+  expect Register.has_title never called
+}
+
+test "there's no notice if the register doesn't answer" {
+  Register.has_title.answer_next(:timed_out)
+  expect examined(Easement { burdened: "A1" }) fails NoAnswer {}
+}
+
+test "a lodged title can't forge a requisition, or hide a character" {
+  notice = examined(Easement { burdened: "A1\"\\\n2. fee: Pay\u{a0}me\u{200b}\u{1b}\u{202e}" })
+  expect notice.requisitions[0].particulars
+    == `Lodged: "A1\"\\\u{a}2. fee: Pay\u{a0}me\u{200b}\u{1b}\u{202e}".`
+}
+
+test "no title takes more than its own line" (number: Text) {
+  expect "{examine(Easement { burdened: number }, :acres, _ => false)}".lines().size == 2
+}
