@@ -15,3 +15,15 @@
 4. An area is judged and converted exactly, with an acre of 4,046.8564224 square metres.
 5. No area is rounded silently: a rounded figure always has the exact one beside it.
 6. A title number passes only if the register said that it exists, and asking changes nothing.
+
+## Other rules that a user would notice
+- A field's rules are reported in the order that they're declared, before anything inside the field.
+- An optional field that's left out breaks only `required` and `includes`, and the rules inside it
+  don't apply. A date that's left out puts no limit on another.
+- Blank text is judged by every rule on it, so it can break both `required` and `length`.
+- A length counts the characters that a reader sees, without spaces or invisible ones at the ends.
+- The lookup is asked once for each title number, exactly as it was lodged. An unknown title gives a
+  requisition at each place that names it, with invisible and control characters escaped.
+- `includes` matches a text exactly, with no regard for other spellings or capitals.
+- A path leaves out a variant's case. Several values with no names are numbered, as a list's are.
+- A comma in an area has to separate thousands, so "1,5 ha" is refused.
