@@ -94,7 +94,6 @@ fn Area.figure_in(self, unit: Unit) -> Figure {
     prove @true_size() * ten_to_23
       == (trillionths.value() * 100_000_000_000 + rest.value()) * unit_size
         + left_over * 1_000_000_000_000
-    cases unit
   }
 
   if left_over == 0 { return :exact(trillionths, rest.low) }

@@ -33,12 +33,9 @@ internal fn confirm_titles<E>(
   }
 
   var confirmed = Set<Text>(), denied = Set<Text>()
-  for at, check in checks {
+  for check in checks {
     invariant every number in confirmed { title_exists(number) returns true }
     invariant every number in denied { title_exists(number) returns false }
-    invariant every earlier in checks[..at] {
-      if earlier.finding is :title(number) { confirmed.has(number) or denied.has(number) }
-    }
 
     :title(number) = check.finding else continue
     if confirmed.has(number) or denied.has(number) { continue }
