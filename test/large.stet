@@ -26,7 +26,7 @@ fn main() {
   })
 
   transfer = Transfer { parties, description: "é".repeat(1_000_000) }
-  text = "{examine(transfer, :acres, _ => false)}"
-  last = "\n{3 * party_count + 2}. description: Shorten it.\n        Lodged: 1,000,000 characters."
+  text = "{examine(transfer, :acres, number => number == "T0")}"
+  last = "\n{3 * party_count + 1}. description: Shorten it.\n        Lodged: 1,000,000 characters."
   if not text.contains(last) { panic("the notice ends with {text.last_bytes(200)}") }
 }
