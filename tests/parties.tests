@@ -31,7 +31,7 @@ test "each missing party is one requisition, whoever else is listed" (roles: Lis
 }
 
 test "a text has to match exactly" {
-  capacity = each("", "Solicitor", "solicitor's clerk")
+  capacity = each("", "Solicitor", " solicitor", "solicitor ", "solicitor's clerk")
   expect missing([Party { role: :lessor, capacity }]) == ["lessee", "solicitor"]
 }
 

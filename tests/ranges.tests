@@ -1,6 +1,6 @@
 // The rules that keep a length, a count, a date or an area within limits.
 
-import requisitions { Area, Checked, examine }
+import requisitions { Area, AreaUnit, Checked, examine }
 import time { Date }
 import requisitions/rules {
   area_range, count, date_range, each_item, length, not_after, not_before, required,
@@ -33,6 +33,7 @@ test is_length_allowed {
   "ab"                  => false
   "abc"                 => true
   "ab de"               => true
+  "ab  de"              => false
   "abcdef"              => false
   " ab\u{a0}\u{200b}"   => false
   "  abcde\n"           => true
@@ -83,6 +84,16 @@ test "a requisition gives what was lodged and the limits, with areas in the noti
     """
 }
 
+test "a notice can be in square metres or hectares too" {
+  (unit, particulars) = each(
+    (AreaUnit.square_metres, "Lodged: 5 m². Minimum: 4,046.8564224 m². Maximum: 20,000 m²."),
+    (AreaUnit.hectares, "Lodged: 0.0005 ha. Minimum: 0.40468564224 ha. Maximum: 2 ha."),
+  )
+
+  notice = examine(Easement { area: "5 m²" }, unit, _ => false)
+  expect notice.requisitions[0].particulars == particulars
+}
+
 data Note { text: Text }
 
 Note is Checked {
@@ -131,4 +142,36 @@ test "a date that's left out limits nothing" {
   expect notice_for(Term { starts: none, ends: day("0001-01-01") }).is_empty()
   expect notice_for(Term { starts: day("2027-06-01"), reviews: [day("9999-12-31")], ends: none })
     .is_empty()
+}
+
+// The same values, under ranges that have only a lower limit or only an upper one.
+data Floors { purpose: Text, owners: List<Text>, signed: Date, area: Area }
+data Ceilings { purpose: Text, owners: List<Text>, signed: Date, area: Area }
+
+Floors is Checked {
+  may read
+  purpose as [length("Too short.", at_least: 2)]
+  owners as [count("Too few.", at_least: 2)]
+  signed as [date_range("Too early.", earliest: day("2002-01-01"))]
+  area as [area_range("Too small.", at_least: "2 ha")]
+}
+
+Ceilings is Checked {
+  may read
+  purpose as [length("Too long.", at_most: 2)]
+  owners as [count("Too many.", at_most: 2)]
+  signed as [date_range("Too late.", latest: day("2002-01-01"))]
+  area as [area_range("Too large.", at_most: "2 ha")]
+}
+
+test "a range with one limit keeps to it, and is open on the other side" {
+  size = each(0, 1, 2, 3, 5_000)
+  purpose = "x".repeat(size)
+  owners = List<Text>.filled(size, "Ann")
+  signed = day("{2000 + size}-01-01")
+  area = try Area.read("{size} ha")
+
+  all: List<Text> = ["purpose", "owners", "signed", "area"]
+  expect faulted(Floors { purpose, owners, signed, area }) == if size < 2 { all } else { [] }
+  expect faulted(Ceilings { purpose, owners, signed, area }) == if size > 2 { all } else { [] }
 }

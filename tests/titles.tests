@@ -46,6 +46,19 @@ test "an unknown title is faulted wherever it's named, and each is asked about o
   expect Register.has_title.calls.map(call => call.args.number) == ["X7", "A1", "b2", ""]
 }
 
+test "a title that's nearly a registered one doesn't pass" {
+  number = each(" A1", "A1 ", "A1\n", "\u{a0}A1", "A\u{200b}1", "a1", "A01", "Ａ１")
+  expect examined(Easement { burdened: number, benefited: ["A1"] }).requisitions
+      .map(requisition => requisition.path)
+    == ["burdened"]
+  expect Register.has_title.calls.map(call => call.args.number) == [number, "A1"]
+}
+
+test "the register is asked about a title exactly as it was lodged" (number: Text) {
+  expect examined(Easement { burdened: number }).is_empty() == (number is "A1" | "B2")
+  expect Register.has_title.calls.map(call => call.args.number) == [number]
+}
+
 test "the register isn't asked if no title is named" {
   expect examined(Easement { burdened: none }).is_empty()
   expect Register.has_title never called
