@@ -2,8 +2,8 @@
 
 import requisitions { Area, Checked }
 import time
-import requisitions/rules { count, each_item, required }
-import ./helpers { notice_for, faulted }
+import requisitions/rules { count, each_item, length, not_before, required }
+import ./helpers { day, faulted, faults, notice_for }
 
 data Party { name: Text, address: Text? }
 
@@ -151,6 +151,90 @@ test "a list's own rules come first, and then each item's with what's inside it"
     pages: [["a", ""], [], [""]],
   }
 
-  expect faulted(schedule)
-    == ["witnesses", "witnesses[1].name", "witnesses[2]", "pages[1][2]", "pages[2]", "pages[3][1]"]
+  expect faults(schedule) == [
+    "witnesses: Two witnesses.",
+    "witnesses[1].name: Name the party.",
+    "witnesses[2]: Name the witness.",
+    "pages[1][2]: Fill in the line.",
+    "pages[2]: Drop it.",
+    "pages[3][1]: Fill in the line.",
+  ]
+}
+
+data Register { volumes: List<List<List<Text>>> }
+
+Register is Checked {
+  may read
+  volumes as [
+    each_item(each_item(each_item(required("line")))),
+    each_item(each_item(count("page", at_most: 1))),
+    each_item(count("volume", at_most: 2)),
+    count("register", at_most: 3),
+  ]
+}
+
+test "each rule is judged at its own depth in nested lists, and no other" (
+  volumes: List<List<List<Bool>>>,
+) {
+  var expected = List<Text>()
+  if volumes.size > 3 { expected.push("volumes: register") }
+  for v, volume in volumes {
+    if volume.size > 2 { expected.push("volumes[{v + 1}]: volume") }
+    for p, page in volume {
+      if page.size > 1 { expected.push("volumes[{v + 1}][{p + 1}]: page") }
+      for l, is_blank in page {
+        if is_blank { expected.push("volumes[{v + 1}][{p + 1}][{l + 1}]: line") }
+      }
+    }
+  }
+
+  register = Register { volumes: volumes.map(volume => volume.map(page => lines_of(page))) }
+  expect faults(register) == expected
+}
+
+fn lines_of(blanks: [Bool]) -> List<Text> {
+  blanks.map(is_blank => if is_blank { "" } else { "x" })
+}
+
+data Caveat<Name, Parties> { name: Name, parties: Parties }
+
+Caveat<Name: Checked, Parties: Checked> is Checked {
+  may read
+  name as [required("Name it."), length("Shorten it.", at_most: 3)]
+  parties as [required("List them."), count("Too many.", at_most: 2)]
+}
+
+test "borrowed text, slices and arrays are judged as Text and List are" {
+  nobody = Party { ..ann, name: "" }
+  three = [nobody, ann, nobody]
+  expected: List<Text> = [
+    "name: Shorten it.",
+    "parties: Too many.",
+    "parties[1].name: Name the party.",
+    "parties[3].name: Name the party.",
+  ]
+
+  expect faults(Caveat<Text, List<Party>> { name: "Long", parties: three.list() }) == expected
+  expect faults(Caveat<Str, [Party]> { name: "Long", parties: three }) == expected
+  expect faults(Caveat<Str, [Party; 3]> { name: "Long", parties: three }) == expected
+  expect faults(Caveat<Str, [Party]> { name: "Bo", parties: three[1..2] }).is_empty()
+  expect faults(Caveat<Str, [Party]> { name: "", parties: three[..0] })
+    == ["name: Name it.", "parties: List them."]
+}
+
+data Term { starts: time.Date, ends: time.Date, renewals: List<Term> = [] }
+
+Term is Checked {
+  may read
+  ends as [not_before("It ends first.", field: "starts")]
+}
+
+test "a date is compared with the one in its own record, and not in the record around it" {
+  renewals: List<Term> = [
+    Term { starts: day("2001-01-01"), ends: day("2002-01-01") },
+    Term { starts: day("2031-01-01"), ends: day("2030-01-01") },
+  ]
+
+  term = Term { starts: day("2010-01-01"), ends: day("2020-01-01"), renewals }
+  expect faulted(term) == ["renewals[2].ends"]
 }
