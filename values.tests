@@ -39,7 +39,9 @@ Measured<T: Checked> is Checked {
 
 test "a rule has to fit its field's type" {
   expect refusal<Sized<Name?>>() == "accepted"
+  expect refusal<Sized<Str>>() == "accepted"
   expect refusal<Counted<[Int; 2]>>() == "accepted"
+  expect refusal<Counted<[Int]>>() == "accepted"
   expect refusal<Dated<Date>>() == "accepted"
   expect refusal<Measured<Area?>>() == "accepted"
 
@@ -76,6 +78,8 @@ test "a required party has to be one that the list could hold" {
     == "Rule 1 on `it` names `role`, which the list's items don't have."
   expect refusal<Cast<List<Playing<Side>>>>()
     == "Rule 1 on `it` asks for \"lessor\", which `role` can never be."
+  expect refusal<Cast<List<Playing<Int>>>>().ends_with("which `role` can never be.")
+  expect refusal<Cast<List<Playing<Date>>>>().ends_with("which `role` can never be.")
 }
 
 data Term<Start, End> { start: Start, end: End }
@@ -109,6 +113,26 @@ test "a rule needs wording, and a range that something is in" {
   expect refusal<Unworded>() == "Rule 1 on `name` has no wording."
   expect refusal<Unlimited>() == "Rule 1 on `name` has no limits."
   expect refusal<Backwards>() == "Rule 1 on `area` has its limits the wrong way round."
+}
+
+data BackwardsCount { names: List<Text> }
+data BackwardsDates { signed: Date }
+data OneDay { signed: Date }
+
+const new_years_eve = Date { year: 2026, month: 12, day: 31 }
+
+BackwardsCount is Checked { names as [count("Recount.", at_least: 2, at_most: 1)] }
+
+BackwardsDates is Checked {
+  signed as [date_range("Sign again.", new_year, new_years_eve)]
+}
+
+OneDay is Checked { signed as [date_range("Sign again.", new_year, new_year)] }
+
+test "a count's or a date's limits may be equal, but not the wrong way round" {
+  expect refusal<BackwardsCount>() == "Rule 1 on `names` has its limits the wrong way round."
+  expect refusal<BackwardsDates>() == "Rule 1 on `signed` has its limits the wrong way round."
+  expect refusal<OneDay>() == "accepted"
 }
 
 type Empty = unknown | known(Text)
