@@ -80,7 +80,11 @@ every record of Checked is Checked {
   fn kind(levels: Size) -> Kind {
     if levels == 0 { return :other }
     var fields = Map<Text, Kind>()
-    for part<F> in Self { fields[part.name] = F.kind(levels - 1) }
+    for part<F> in Self {
+      // A tuple's values are all named "", so no rule can pick one out.
+      if not part.name.is_empty() { fields[part.name] = F.kind(levels - 1) }
+    }
+
     :record(fields)
   }
 }

@@ -82,6 +82,14 @@ test "a required party has to be one that the list could hold" {
   expect refusal<Cast<List<Playing<Date>>>>().ends_with("which `role` can never be.")
 }
 
+data Unnamed { it: List<(Int, Text)> }
+
+Unnamed is Checked { it as [includes("Name a lessor.", "", "lessor")] }
+
+test "a tuple's value can't be named by an empty name" {
+  expect refusal<Unnamed>() == "Rule 1 on `it` names ``, which the list's items don't have."
+}
+
 data Term<Start, End> { start: Start, end: End }
 data Misspelled { start: Date, end: Date }
 data Circular { end: Date }
