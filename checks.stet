@@ -1,7 +1,8 @@
 // Goes through a record, and measures what each of its rules is about.
 
 import unicode
-import ./judging { Check, Finding }
+import ./judging { Check, Finding, is_acceptable }
+import ./meaning { meets }
 import ./rules { Condition, Range, Rule }
 import ./values { Field, Value }
 
@@ -54,6 +55,12 @@ fn path_to_field(path: Str, parent: Value, fields: [Field], at: Size) -> Text {
 
 // Returns none if the rule doesn't apply, because a value that it's about was left out.
 fn measure(condition: Condition, value: Value, siblings: [Field]) -> Finding? {
+  // Whatever titles there are, the finding is acceptable exactly when the value meets the rule.
+  claim every registered: Set<Text> {
+    meets(value, condition, siblings, number => registered.has(number))
+      == (if result is some(finding) { is_acceptable(finding, registered) } else { true })
+  }
+
   match (condition, value) {
     (:required, _) => :presence(is_given(value))
     (:includes(_, _), :absent) => :presence(false)
@@ -100,6 +107,6 @@ fn is_given(value: Value) -> Bool {
 }
 
 // Drops the spaces and invisible characters at both ends, so that padding can't meet a rule.
-fn visible_part(text: Str) -> Str {
+internal fn visible_part(text: Str) -> Str {
   unicode.trim_where(text, c => c.is_space() or unicode.is_default_ignorable(c))
 }

@@ -69,7 +69,7 @@ internal fn write_notice(checks: [Check], confirmed: Set<Text>, unit: Unit) -> N
 
 // An area is judged by its true size, so being past a limit by any amount counts, and its unit
 // never does.
-spec fn is_acceptable(finding: Finding, confirmed: Set<Text>) -> Bool {
+internal spec fn is_acceptable(finding: Finding, confirmed: Set<Text>) -> Bool {
   match finding {
     :presence(is_present) => is_present
     :length(size, range) | :count(size, range) =>
