@@ -2,32 +2,49 @@
 
 import unicode
 import ./judging { Check, Finding, is_acceptable }
-import ./meaning { meets }
+import ./meaning {
+  Demand, Place, applies, case_of, demands_at, demands_on, field_demands, field_path, item_demands,
+  meets, own_demands,
+}
 import ./rules { Condition, Range, Rule }
 import ./values { Field, Value }
 
 // Lists a record's checks in the order of its fields. A field's own rules come in the order that
 // they're declared, and before the rules on anything inside it.
-internal fn list_checks(record: Value) -> List<Check> { checks_at("", record, Scope {}) }
+internal fn list_checks(record: Value) -> List<Check> {
+  // Each declared rule that applies is listed once, under its path, and nothing else is.
+  claim cover(result, demands_on(record))
+
+  checks_at("", record, Scope {})
+}
 
 // The field that a value is in: its rules, the fields of its record, and how many lists down it is.
 data Scope { rules: [Rule] = [], siblings: [Field] = [], depth: Size = 0 }
 
 fn checks_at(path: Str, value: Value, scope: Scope) -> List<Check> {
   from value, scope
+  spec place = Place { path, rules: scope.rules, siblings: scope.siblings, depth: scope.depth }
+  claim cover(result, demands_at(value, place))
 
   var checks = List<Check>()
-  for rule in scope.rules {
+  for at, rule in scope.rules {
+    invariant cover(checks, own_demands(value, place, scope.rules[..at]))
+
     if rule.depth != scope.depth { continue }
     finding = measure(rule.condition, value, scope.siblings) else continue
     checks.push(Check { path, wording: rule.wording, finding })
   }
 
+  spec own = own_demands(value, place, scope.rules)
   match value {
     :list(items) => for at, item in items {
+      invariant cover(checks, own + item_demands(items, at, place))
+
       checks.append(checks_at("{path}[{at + 1}]", item, Scope { ..scope, depth: scope.depth + 1 }))
     }
     :record(fields) | :choice(_, fields) => for at, field in fields {
+      invariant cover(checks, own + field_demands(fields, at, path, case_of(value)))
+
       inner = Scope { rules: field.rules, siblings: fields }
       checks.append(checks_at(path_to_field(path, value, fields, at), field.value, inner))
     }
@@ -38,6 +55,8 @@ fn checks_at(path: Str, value: Value, scope: Scope) -> List<Check> {
 }
 
 fn path_to_field(path: Str, parent: Value, fields: [Field], at: Size) -> Text {
+  claim result == field_path(path, case_of(parent), fields, at + 1)
+
   name = fields[at].name
   if not name.is_empty() {
     return if path.is_empty() { name } else { "{path}.{name}" }
@@ -55,6 +74,9 @@ fn path_to_field(path: Str, parent: Value, fields: [Field], at: Size) -> Text {
 
 // Returns none if the rule doesn't apply, because a value that it's about was left out.
 fn measure(condition: Condition, value: Value, siblings: [Field]) -> Finding? {
+  claim (result is not none) == applies(condition, value, siblings)
+  claim if result is some(finding) { is_finding_for(finding, condition, value, siblings) }
+
   // Whatever titles there are, the finding is acceptable exactly when the value meets the rule.
   claim every registered: Set<Text> {
     meets(value, condition, siblings, number => registered.has(number))
@@ -109,4 +131,31 @@ fn is_given(value: Value) -> Bool {
 // Drops the spaces and invisible characters at both ends, so that padding can't meet a rule.
 internal fn visible_part(text: Str) -> Str {
   unicode.trim_where(text, c => c.is_space() or unicode.is_default_ignorable(c))
+}
+
+// There's one check for each demand, in the same order.
+internal spec fn cover(checks: [Check], demands: [Demand]) -> Bool {
+  checks.size == demands.size and every at, check in checks { is_check_for(check, demands[at]) }
+}
+
+internal spec fn is_check_for(check: Check, demand: Demand) -> Bool {
+  check.path == demand.path
+    and check.wording == demand.rule.wording
+    and is_finding_for(check.finding, demand.rule.condition, demand.value, demand.siblings)
+}
+
+// A title or an area is passed on as it was lodged. Any other finding just has to be acceptable
+// exactly when the value meets the rule.
+internal spec fn is_finding_for(
+  finding: Finding,
+  condition: Condition,
+  value: Value,
+  siblings: [Field],
+) -> Bool {
+  match (condition, value) {
+    (:registered_title, :text(number)) => finding is :title(asked) and asked == number
+    (:area(range), :area(area)) => identical(finding, :area(area, range))
+    else => finding is not :title(_)
+      and is_acceptable(finding, Set()) == meets(value, condition, siblings, _ => false)
+  }
 }

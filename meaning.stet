@@ -4,7 +4,7 @@
 import time { Date }
 import unicode
 import ./checks { visible_part }
-import ./rules { Condition, Range }
+import ./rules { Condition, Range, Rule }
 import ./values { Field, Value }
 
 // Whether a value meets a rule. `siblings` are the fields of the record that it's in.
@@ -48,4 +48,89 @@ spec fn date_named(fields: [Field], name: Str) -> Date? {
   at = try fields.find_where(field => field.name == name)
   :date(date) = fields[at].value else return none
   date
+}
+
+// A rule doesn't apply if a value that it's about was left out, unless it asks for that value.
+internal spec fn applies(condition: Condition, value: Value, siblings: [Field]) -> Bool {
+  // So leaving such a rule out can't hide a fault.
+  claim result or meets(value, condition, siblings, _ => false)
+
+  match condition {
+    :required | :includes(_, _) => true
+    :not_before(name) | :not_after(name) =>
+      value is not :absent and date_named(siblings, name) is not none
+    else => value is not :absent
+  }
+}
+
+// One declared rule, at one place where it applies.
+internal spec data Demand { path: [u8], rule: Rule, value: Value, siblings: [Field] }
+
+// Every demand on a record, in the order of its fields.
+internal spec fn demands_on(record: Value) -> [Demand] { demands_at(record, Place {}) }
+
+// Where a value is: `depth` lists down, in a field that declares `rules`.
+internal spec data Place {
+  path: [u8] = [],
+  rules: [Rule] = [],
+  siblings: [Field] = [],
+  depth: Int = 0,
+}
+
+// The demands on a value itself, and then on each thing inside it.
+internal spec fn demands_at(value: Value, place: Place) -> [Demand] {
+  own_demands(value, place, place.rules) + match value {
+    :list(items) => item_demands(items, items.size, place)
+    :record(fields) => field_demands(fields, fields.size, place.path, none)
+    :choice(case_name, fields) => field_demands(fields, fields.size, place.path, case_name)
+    :absent | :text(_) | :date(_) | :area(_) | :other => []
+  }
+}
+
+internal spec fn own_demands(value: Value, place: Place, rules: [Rule]) -> [Demand] {
+  rules
+    .filter(rule => rule.depth == place.depth and applies(rule.condition, value, place.siblings))
+    .map(rule => Demand { path: place.path, rule, value, siblings: place.siblings })
+}
+
+// The demands on the first `count` items of the list at `place`.
+internal spec fn item_demands(items: [Value], count: Int, place: Place) -> [Demand] {
+  if count <= 0 or count > items.size { return [] }
+  last = Place { ..place, path: numbered(place.path, count), depth: place.depth + 1 }
+  item_demands(items, count - 1, place) + demands_at(items[count - 1], last)
+}
+
+// The demands on the first `count` fields of the record or the case at `path`.
+internal spec fn field_demands(
+  fields: [Field],
+  count: Int,
+  path: [u8],
+  case_name: Str?,
+) -> [Demand] {
+  if count <= 0 or count > fields.size { return [] }
+  field = fields[count - 1]
+  last = Place {
+    path: field_path(path, case_name, fields, count),
+    rules: field.rules,
+    siblings: fields,
+  }
+
+  field_demands(fields, count - 1, path, case_name) + demands_at(field.value, last)
+}
+
+spec fn numbered(path: [u8], number: Int) -> [u8] { path + "[" + signed_decimal(number) + "]" }
+
+// The path to a field, which `number` counts from one.
+internal spec fn field_path(path: [u8], case_name: Str?, fields: [Field], number: Int) -> [u8] {
+  field = fields.get(number - 1) else return path
+  if field.name != "" {
+    return if path == "" { field.name } else { path + "." + field.name }
+  }
+
+  if fields.size > 1 { return numbered(path, number) }
+  if case_name is some(name) and path == "" and field.rules.size > 0 { name } else { path }
+}
+
+internal spec fn case_of(value: Value) -> Str? {
+  if value is :choice(name, _) { name } else { none }
 }
