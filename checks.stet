@@ -1,10 +1,11 @@
 // Goes through a record, and measures what each of its rules is about.
 
 import unicode
+import ./coverage { cover, is_finding_for }
 import ./judging { Check, Finding, is_acceptable }
 import ./meaning {
-  Demand, Place, applies, case_of, demands_at, demands_on, field_demands, field_path, item_demands,
-  meets, own_demands,
+  Place, applies, case_of, demands_at, demands_on, field_demands, field_path, item_demands, meets,
+  own_demands,
 }
 import ./rules { Condition, Range, Rule }
 import ./values { Field, Value }
@@ -131,31 +132,4 @@ fn is_given(value: Value) -> Bool {
 // Drops the spaces and invisible characters at both ends, so that padding can't meet a rule.
 internal fn visible_part(text: Str) -> Str {
   unicode.trim_where(text, c => c.is_space() or unicode.is_default_ignorable(c))
-}
-
-// There's one check for each demand, in the same order.
-internal spec fn cover(checks: [Check], demands: [Demand]) -> Bool {
-  checks.size == demands.size and every at, check in checks { is_check_for(check, demands[at]) }
-}
-
-internal spec fn is_check_for(check: Check, demand: Demand) -> Bool {
-  check.path == demand.path
-    and check.wording == demand.rule.wording
-    and is_finding_for(check.finding, demand.rule.condition, demand.value, demand.siblings)
-}
-
-// A title or an area is passed on as it was lodged. Any other finding just has to be acceptable
-// exactly when the value meets the rule.
-internal spec fn is_finding_for(
-  finding: Finding,
-  condition: Condition,
-  value: Value,
-  siblings: [Field],
-) -> Bool {
-  match (condition, value) {
-    (:registered_title, :text(number)) => finding is :title(asked) and asked == number
-    (:area(range), :area(area)) => identical(finding, :area(area, range))
-    else => finding is not :title(_)
-      and is_acceptable(finding, Set()) == meets(value, condition, siblings, _ => false)
-  }
 }

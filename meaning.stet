@@ -4,6 +4,7 @@
 import time { Date }
 import unicode
 import ./checks { visible_part }
+import ./notice { Notice }
 import ./rules { Condition, Range, Rule }
 import ./values { Field, Value }
 
@@ -68,6 +69,22 @@ internal spec data Demand { path: [u8], rule: Rule, value: Value, siblings: [Fie
 
 // Every demand on a record, in the order of its fields.
 internal spec fn demands_on(record: Value) -> [Demand] { demands_at(record, Place {}) }
+
+// The demands that a record doesn't meet.
+internal spec fn faults_in(record: Value, title_exists: fn(Str) -> Bool) -> [Demand] {
+  demands_on(record).filter(demand => not demand.is_met(title_exists))
+}
+
+internal spec fn Demand.is_met(self, title_exists: fn(Str) -> Bool) -> Bool {
+  meets(@value, @rule.condition, @siblings, title_exists)
+}
+
+// The notice has one requisition for each fault, in order, with its path and its rule's wording.
+internal spec fn is_notice_of(notice: Notice, faults: [Demand]) -> Bool {
+  notice.requisitions.size == faults.size and every at, requisition in notice.requisitions {
+    requisition.path == faults[at].path and requisition.wording == faults[at].rule.wording
+  }
+}
 
 // Where a value is: `depth` lists down, in a field that declares `rules`.
 internal spec data Place {

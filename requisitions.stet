@@ -5,7 +5,9 @@ pub module
 
 import ./area
 import ./checks { list_checks }
+import ./coverage { broken_checks_cover_faults }
 import ./judging { confirm_titles, write_notice }
+import ./meaning { demands_on, faults_in, is_notice_of }
 import ./notice
 import ./values
 
@@ -26,7 +28,15 @@ pub fn examine<E>(
   unit: AreaUnit,
   title_exists: readonly fn(Str) -> Bool fails E,
 ) -> Notice fails E uses nothing {
+  // Each rule that's broken gives one requisition, in the order of the fields, with its path and
+  // its wording. Nothing else gives any.
+  claim if succeeds {
+    is_notice_of(result, faults_in(Checked.as_value(instrument), title_exists))
+  }
+
   record = Checked.as_value(instrument)
   checks = list_checks(record)
-  write_notice(checks, confirm_titles(checks, title_exists), unit)
+  confirmed = confirm_titles(checks, title_exists)
+  proof broken_checks_cover_faults(checks, demands_on(record), confirmed, title_exists)
+  write_notice(checks, confirmed, unit)
 }

@@ -1,0 +1,59 @@
+// Proof code that links the list of checks to a record's demands. `examine`'s claims don't mention
+// it, so a reader needn't trust it.
+
+import ./judging { Check, Finding, is_acceptable }
+import ./meaning { Demand, meets }
+import ./rules { Condition }
+import ./values { Field, Value }
+
+// There's one check for each demand, in the same order.
+internal spec fn cover(checks: [Check], demands: [Demand]) -> Bool {
+  checks.size == demands.size and every at, check in checks { is_check_for(check, demands[at]) }
+}
+
+internal spec fn is_check_for(check: Check, demand: Demand) -> Bool {
+  check.path == demand.path
+    and check.wording == demand.rule.wording
+    and is_finding_for(check.finding, demand.rule.condition, demand.value, demand.siblings)
+}
+
+// A title or an area is passed on as it was lodged. Any other finding just has to be acceptable
+// exactly when the value meets the rule.
+internal spec fn is_finding_for(
+  finding: Finding,
+  condition: Condition,
+  value: Value,
+  siblings: [Field],
+) -> Bool {
+  match (condition, value) {
+    (:registered_title, :text(number)) => finding is :title(asked) and asked == number
+    (:area(range), :area(area)) => identical(finding, :area(area, range))
+    else => finding is not :title(_)
+      and is_acceptable(finding, Set()) == meets(value, condition, siblings, _ => false)
+  }
+}
+
+// If the confirmed titles are the ones that exist, the broken checks are the unmet demands.
+internal proof fn broken_checks_cover_faults(
+  checks: [Check],
+  demands: [Demand],
+  confirmed: Set<Text>,
+  title_exists: fn(Str) -> Bool,
+) {
+  require cover(checks, demands)
+  require every check in checks {
+    if check.finding is :title(number) { confirmed.has(number) == title_exists(number) }
+  }
+
+  claim cover(
+    checks.filter(check => not is_acceptable(check.finding, confirmed)),
+    demands.filter(demand => not demand.is_met(title_exists)),
+  )
+
+  if checks.size > 0 {
+    last = checks.size - 1
+    broken_checks_cover_faults(checks[..last], demands[..last], confirmed, title_exists)
+    prove is_check_for(checks[last], demands[last])
+    prove is_acceptable(checks[last].finding, confirmed) == demands[last].is_met(title_exists)
+  }
+}
