@@ -135,7 +135,9 @@ internal spec fn field_demands(
   field_demands(fields, count - 1, path, case_name) + demands_at(field.value, last)
 }
 
-spec fn numbered(path: [u8], number: Int) -> [u8] { path + "[" + signed_decimal(number) + "]" }
+internal spec fn numbered(path: [u8], number: Int) -> [u8] {
+  path + "[" + signed_decimal(number) + "]"
+}
 
 // The path to a field, which `number` counts from one.
 internal spec fn field_path(path: [u8], case_name: Str?, fields: [Field], number: Int) -> [u8] {

@@ -9,6 +9,7 @@ import ./coverage { broken_checks_cover_faults }
 import ./judging { confirm_titles, write_notice }
 import ./meaning { demands_on, faults_in, is_notice_of }
 import ./notice
+import ./soundness { is_sound, sound_means_no_faults }
 import ./values
 
 pub trait Checked = values.Checked
@@ -34,9 +35,15 @@ pub fn examine<E>(
     is_notice_of(result, faults_in(Checked.as_value(instrument), title_exists))
   }
 
+  // A faulty instrument never gets an empty notice, and a sound one never gets a requisition.
+  claim if succeeds {
+    result.is_empty() == is_sound(Checked.as_value(instrument), title_exists)
+  }
+
   record = Checked.as_value(instrument)
   checks = list_checks(record)
   confirmed = confirm_titles(checks, title_exists)
   proof broken_checks_cover_faults(checks, demands_on(record), confirmed, title_exists)
+  proof sound_means_no_faults(record, title_exists)
   write_notice(checks, confirmed, unit)
 }
