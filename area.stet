@@ -47,6 +47,25 @@ internal spec fn Area.true_size(self) -> Int {
   (@whole * 1_000_000_000_000 + @trillionths) * defined_size(@unit)
 }
 
+// Whether the area is a decimal of up to 23 places in `unit`. No decimal that ends has more.
+internal spec fn Area.is_exact_in(self, unit: Unit) -> Bool {
+  @true_size() * 100_000_000_000 % defined_size(unit) == 0
+}
+
+// The area in its own unit, with every digit but the zeros that end its fraction.
+spec fn Area.in_full(self) -> [u8] {
+  fraction = zero_padded(@trillionths, 12).trim_end_chars("0")
+  number = decimal_with_commas(@whole) + if fraction.size == 0 { [] } else { "." + fraction }
+  number + match @unit {
+    :square_metres => " m²"
+    :hectares => " ha"
+    :acres => if number == "1" { " acre" } else { " acres" }
+  }
+}
+
+// What has to follow a figure that's rounded.
+internal spec fn Area.rounding_note(self) -> [u8] { " (rounded; exactly " + @in_full() + ")" }
+
 // The area in 10^-19 m².
 fn Area.size(self) -> U128 {
   claim result.value() == @true_size()
@@ -113,12 +132,19 @@ fn divide(number: U128, by: u64) -> (U128, u64) {
 // Shows the area in `unit`, with every digit, as in "0.40468564224 ha". If the digits never end, it
 // gives four places and then the area as it was written: "2.4711 acres (rounded; exactly 1 ha)".
 pub fn Area.text_in(self, unit: Unit) -> Text uses nothing {
+  // An area that can't be shown exactly has its exact value beside it, and no other has a note.
+  claim @is_exact_in(unit) or result.ends_with(@rounding_note())
+  claim @is_exact_in(unit) == not result.ends_with(")")
+
   match @figure_in(unit) {
     :exact(trillionths, rest) => {
       number = with_point("{trillionths}", max_places) + rest.zero_pad(11)
-      with_unit(number.without_trailing_zeros(), unit)
+      with_unit(number.without_trailing_zeros().with_commas(), unit)
     }
-    :rounded(count) => "{with_unit(with_point("{count}", 4), unit)} (rounded; exactly {self})"
+    :rounded(count) => {
+      number = with_point("{count}", 4).with_commas()
+      "{with_unit(number, unit)} (rounded; exactly {self})"
+    }
   }
 }
 
@@ -147,7 +173,12 @@ pub Area is Shown, FromText {
   misfit = "must be an area such as 2.5 ha, with up to 15 digits before the point and 12 after"
 
   fn text(self) -> Text {
-    with_unit("{@whole}.{@trillionths.zero_pad(max_places)}".without_trailing_zeros(), @unit)
+    claim result == @in_full()
+
+    whole = Int(@whole).with_commas()
+    places = Int(@trillionths).zero_pad(max_places)
+    fraction = places.trim_end_chars("0")
+    with_unit(if fraction.is_empty() { whole } else { "{whole}.{fraction}" }, @unit)
   }
 
   // Reads an area such as "2.5 ha", "1 acre" or "4,046.8564224 m²". Returns none if it isn't one,
@@ -179,5 +210,5 @@ pub Area is FromLiteral<()> {
 }
 
 fn with_unit(number: Str, unit: Unit) -> Text {
-  "{number.with_commas()} {if number == "1" { unit.singular } else { unit.plural }}"
+  "{number} {if number == "1" { unit.singular } else { unit.plural }}"
 }
