@@ -3,6 +3,7 @@
 import time { Date }
 import unicode
 import ./area { Area, Unit }
+import ./meaning { notes_rounding }
 import ./notice { Notice }
 import ./rules { Range }
 
@@ -54,6 +55,13 @@ internal fn write_notice(checks: [Check], confirmed: Set<Text>, unit: Unit) -> N
     requisition.path == broken[at].path and requisition.wording == broken[at].wording
   }
 
+  // No area is rounded silently.
+  claim every at, requisition in result.requisitions {
+    if broken[at].finding is :area(area, range) {
+      notes_rounding(requisition.particulars, area, range, unit)
+    }
+  }
+
   // Nobody is told that all is well when it isn't, or the other way round.
   claim result.is_empty() == every check in checks { is_acceptable(check.finding, confirmed) }
 
@@ -101,6 +109,8 @@ fn is_outside<T>(value: T, range: Range<T>, is_less: fn(T, T) -> Bool) -> Bool {
 
 // Says what was lodged and what the rule allows, with areas in `unit`.
 fn particulars(finding: Finding, unit: Unit) -> Text? {
+  claim if finding is :area(area, range) { notes_rounding(result, area, range, unit) }
+
   match finding {
     :presence(_) => none
     :length(size, range) => describe(size, range, n => n.with_noun("character", "characters"))

@@ -3,6 +3,7 @@
 
 import time { Date }
 import unicode
+import ./area { Area, Unit }
 import ./checks { visible_part }
 import ./notice { Notice }
 import ./rules { Condition, Range, Rule }
@@ -84,6 +85,24 @@ internal spec fn is_notice_of(notice: Notice, faults: [Demand]) -> Bool {
   notice.requisitions.size == faults.size and every at, requisition in notice.requisitions {
     requisition.path == faults[at].path and requisition.wording == faults[at].rule.wording
   }
+}
+
+// The particulars have the exact value of the lodged area, and of each limit, that `unit` can't
+// show exactly.
+internal spec fn notes_rounding(
+  particulars: Text?,
+  lodged: Area,
+  range: Range<Area>,
+  unit: Unit,
+) -> Bool {
+  text = particulars else return false
+  is_noted(text, lodged, unit)
+    and is_noted(text, range.low else lodged, unit)
+    and is_noted(text, range.high else lodged, unit)
+}
+
+spec fn is_noted(text: [u8], area: Area, unit: Unit) -> Bool {
+  area.is_exact_in(unit) or text.contains(area.rounding_note())
 }
 
 // Where a value is: `depth` lists down, in a field that declares `rules`.

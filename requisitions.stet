@@ -7,7 +7,7 @@ import ./area
 import ./checks { list_checks }
 import ./coverage { broken_checks_cover_faults }
 import ./judging { confirm_titles, write_notice }
-import ./meaning { demands_on, faults_in, is_notice_of }
+import ./meaning { demands_on, faults_in, is_notice_of, notes_rounding }
 import ./notice
 import ./soundness { is_sound, sound_means_no_faults }
 import ./values
@@ -33,6 +33,15 @@ pub fn examine<E>(
   // its wording. Nothing else gives any.
   claim if succeeds {
     is_notice_of(result, faults_in(Checked.as_value(instrument), title_exists))
+  }
+
+  // No area in a requisition is rounded silently.
+  claim if succeeds {
+    every at, fault in faults_in(Checked.as_value(instrument), title_exists) {
+      if (fault.value, fault.rule.condition) is (:area(area), :area(range)) {
+        notes_rounding(result.requisitions[at].particulars, area, range, unit)
+      }
+    }
   }
 
   // A faulty instrument never gets an empty notice, and a sound one never gets a requisition.
