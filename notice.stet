@@ -32,6 +32,9 @@ pub fn Notice.is_empty(self) -> Bool uses nothing { @requisitions.is_empty() }
 // notice has no text at all.
 Notice is Shown {
   fn text(self) -> Text {
+    // Every requisition is printed whole, once and in order.
+    claim result == @requisitions.flat_map(requisition => printed(requisition))
+
     var text = ""
     for requisition in @requisitions {
       label = "{requisition.number}. "
@@ -42,4 +45,11 @@ Notice is Shown {
 
     text
   }
+}
+
+spec fn printed(requisition: Requisition) -> [u8] {
+  label = signed_decimal(requisition.number) + ". "
+  below = if requisition.particulars is some(particulars) { "\n" + particulars } else { [] }
+  lines = requisition.path + ": " + requisition.wording + below
+  label + lines.replace("\n", "\n" + " ".repeat(label.size)) + "\n"
 }
