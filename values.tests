@@ -1,3 +1,4 @@
+import ./checks { list_checks }
 import ./rules {
   area_range, count, date_range, each_item, includes, length, not_after, not_before,
   registered_title, required,
@@ -152,4 +153,59 @@ Numbered is Checked { lot as [length("Shorten it.", at_most: 9)] }
 test "a case's rules have to fit the one value that it holds" {
   expect case_refusal<Empty>() == "`unknown` can only have rules if it holds exactly one value."
   expect case_refusal<Numbered>() == "Rule 1 on `lot` is only for text."
+}
+
+// Counts the rules that the build accepts on a field of this type, and walks the value under each.
+fn accepted_rules<T: Checked>(value: T) -> Int {
+  plain = [
+    required("w"),
+    includes("w", "role", "lessor"),
+    length("w", at_most: 1),
+    count("w", at_most: 1),
+    date_range("w", latest: new_year),
+    not_before("w", "other"),
+    not_after("w", "other"),
+    area_range("w", at_most: "1 ha"),
+    registered_title("w"),
+  ].list()
+
+  var accepted = 0
+  for rule in plain + plain.map(rule => each_item(rule)) {
+    rules = [rule]
+    refuse_mistakes([
+      Declared { name: "it", kind: T.kind(1), rules, place: none },
+      Declared { name: "other", kind: :date, rules: [], place: none },
+    ]) catch _ {
+      continue
+    }
+
+    accepted += 1
+    record = Value.record([
+      Field { name: "it", rules, value: Checked.as_value(value) },
+      Field { name: "other", rules: [], value: :date(new_year) },
+    ])
+
+    expect list_checks(record).size == 1
+  }
+
+  accepted
+}
+
+// The proofs stop where the walk panics at a rule that doesn't fit, so this tries each pairing.
+test "every rule that the build accepts is judged" {
+  area: Area = "1 acre"
+  party = Playing<Role> { role: :lessor, understudies: [] }
+  expect accepted_rules<Text>("x") == 3
+  expect accepted_rules<Str>("x") == 3
+  expect accepted_rules<Name?>(Name("x")) == 3
+  expect accepted_rules(new_year) == 4
+  expect accepted_rules(area) == 2
+  expect accepted_rules(7) == 1
+  expect accepted_rules(Role.lessor) == 1
+  expect accepted_rules(party) == 1
+  expect accepted_rules<List<Text>>(["x"]) == 5
+  expect accepted_rules<[Date]>([new_year]) == 6
+  expect accepted_rules<[Area; 1]>([area]) == 4
+  expect accepted_rules<List<Playing<Role>>>([party]) == 4
+  expect accepted_rules<List<List<Playing<Role>>>>([[party]]) == 5
 }
