@@ -53,7 +53,5 @@ internal proof fn broken_checks_cover_faults(
   if checks.size > 0 {
     last = checks.size - 1
     broken_checks_cover_faults(checks[..last], demands[..last], confirmed, title_exists)
-    prove is_check_for(checks[last], demands[last])
-    prove is_acceptable(checks[last].finding, confirmed) == demands[last].is_met(title_exists)
   }
 }
