@@ -25,5 +25,6 @@
 - The lookup is asked once for each title number, exactly as it was lodged. An unknown title gives a
   requisition at each place that names it, with invisible and control characters escaped.
 - `includes` matches a text exactly, with no regard for other spellings or capitals.
-- A path leaves out a variant's case. Several values with no names are numbered, as a list's are.
+- A path leaves out a variant's case, unless the case is the whole instrument and has rules on a
+  value with no name. Several values with no names are numbered, as a list's are.
 - A comma in an area has to separate thousands, so "1,5 ha" is refused.

@@ -65,10 +65,24 @@ Records, variants, optionals and lists can nest freely, and a variant's case tha
 An `Area` is written as `"2.5 ha"`, `"1 acre"` or `"4,046.8564224 m²"`, in a literal, in JSON or for `Area.read(text)`. It holds 15 digits before the point and 12 after, and more are refused, never rounded. `area.text_in(unit)` converts it, and gives every digit if the decimal ends. If it doesn't, it gives four places with the exact value beside them.
 
 ## What's proved
-- A notice's requisitions are numbered from one with no gaps.
-- Of the rules found in a record, each broken one gives exactly one requisition, with its path and wording, in the order that they were found. The notice is empty exactly when none is broken.
-- A length, count, date or area breaks its range exactly when it's past a limit. Areas are compared exactly, with an acre of 4,046.8564224 m².
-- Converting an area never overflows. The figure is either exact, or is marked as rounded and is within half of its last place. Only a conversion into acres from another unit is ever rounded.
-- With a lookup that only computes, a title is confirmed exactly when the lookup says that it exists.
+`examine` first reads a record into a tree of values, with each field's declared rules. For every such tree, and every lookup that only computes and can't fail:
+- Each broken rule gives exactly one requisition, with its field's path and its own wording, in the order of the fields. Nothing else gives one. meaning.stet says what breaks each rule, and how a path is written.
+- The notice is empty exactly when every field, however deeply nested, keeps every rule on it.
+- A title passes exactly when the lookup says that it exists, spelled as it was lodged.
+- Areas are compared exactly, with an acre of 4,046.8564224 m².
+- If a requisition's lodged area or limit can't be shown exactly in the notice's unit, the requisition has that area in full, in the unit that it was written in. `text_in` puts it right after the figure, and adds no note to an exact one.
 
-The rest is only tested: finding a record's rules, with their paths and order; telling whether a field or a party is there; counting characters; lookups that use a port; reading areas; and printing, which includes putting the exact value beside a rounded one. The tests compare whole notices with an examiner written by hand, and printed areas with unlimited integers. The compiler checks that a lookup changes nothing.
+These are proved too:
+- Requisitions are numbered from one with no gaps, and a notice's text has each one whole, once and in order.
+- Converting an area never overflows. The number is either exact, or is marked as rounded and is within half of its last place. Only a conversion into acres from another unit is ever rounded.
+- Each of the four sample instruments in demo/proved.stet gets an empty notice exactly when it's in order, whatever its fields hold. Those proofs start from the record itself, so they include reading it.
+
+## What's only tested
+- Reading any other type of record into the tree, with its fields' names and order, and the rules that its declarations make.
+- Which characters are invisible, and so whether a text is blank and how long it is.
+- Lookups that use a port or can fail, and that each title is asked about only once.
+- Reading an area from text, and writing a converted number as digits in the notice's unit. Printed areas are compared with unlimited integers.
+- The rest of a requisition's particulars, such as what was lodged and how a title is quoted.
+- Refusing a rule that doesn't fit its field. The proofs are about calls that return, and `examine` may panic if such a rule ever got past the build.
+
+The compiler checks that a lookup changes nothing.
