@@ -124,6 +124,14 @@ test "a rule needs wording, and a range that something is in" {
   expect refusal<Backwards>() == "Rule 1 on `area` has its limits the wrong way round."
 }
 
+data UnseenWording { name: Text }
+
+UnseenWording is Checked { name as [required("\u{ad}")] }
+
+test "wording that can't be seen is no wording" {
+  expect refusal<UnseenWording>() == "Rule 1 on `name` has no wording."
+}
+
 data BackwardsCount { names: List<Text> }
 data BackwardsDates { signed: Date }
 data OneDay { signed: Date }

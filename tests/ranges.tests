@@ -39,6 +39,9 @@ test is_length_allowed {
   "  abcde\n"           => true
   "Ōtāki"               => true
   "O\u{304}ta\u{304}ki" => true
+  "a\u{200b}b"          => false
+  "ab\u{0}"             => false
+  "ac\u{ad}res"         => true
 }
 
 test "a count includes its limits" {

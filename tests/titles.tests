@@ -75,6 +75,11 @@ test "a lodged title can't forge a requisition, or hide a character" {
     == `Lodged: "A1\"\\\u{a}2. fee: Pay\u{a0}me\u{200b}\u{1b}\u{202e}".`
 }
 
+test "a blank that isn't a plain space is shown in a title" {
+  notice = examined(Easement { burdened: "A1\u{2800}" })
+  expect notice.requisitions[0].particulars == `Lodged: "A1\u{2800}".`
+}
+
 test "no title takes more than its own line" (number: Text) {
   expect "{examine(Easement { burdened: number }, :acres, _ => false)}".lines().size == 2
 }

@@ -52,7 +52,7 @@ test "an empty list isn't given" {
 }
 
 test "text that can't be seen isn't given" {
-  name = each(" ", "\t\n", "\u{a0}", "\u{3000}", "\u{200b} \u{feff}")
+  name = each(" ", "\t\n", "\u{a0}", "\u{3000}", "\u{200b} \u{feff}", "\u{0}", "\u{2800}")
   expect faulted(Party { ..ann, name }) == ["name"]
 }
 
