@@ -3,6 +3,7 @@ import ./rules {
   area_range, count, date_range, each_item, includes, length, not_after, not_before,
   registered_title, required,
 }
+import ./tests/helpers { blank_characters }
 
 // These types are never examined, which would stop the tests from being built.
 
@@ -130,6 +131,13 @@ UnseenWording is Checked { name as [required("\u{ad}")] }
 
 test "wording that can't be seen is no wording" {
   expect refusal<UnseenWording>() == "Rule 1 on `name` has no wording."
+}
+
+test "no character that leaves the page blank can be a rule's wording" {
+  for c in blank_characters() {
+    field = Declared { name: "it", kind: :text, rules: [required("{c}")], place: none }
+    expect refuse_mistakes([field]) fails Refused { message: "Rule 1 on `it` has no wording.", .. }
+  }
 }
 
 data BackwardsCount { names: List<Text> }

@@ -1,5 +1,6 @@
 import requisitions { Checked, Notice }
 import time { Date }
+import unicode
 
 pub fn notice_for(instrument: any Checked) -> Notice {
   requisitions.examine(instrument, :hectares, _ => false)
@@ -16,3 +17,28 @@ pub fn faults(instrument: any Checked) -> List<Text> {
 }
 
 pub fn day(text: Str) -> Date { Date.read(text) else panic("{text} isn't a date") }
+
+// Every character that has a Unicode property, or is in a category.
+pub fn characters_with(property: Str) -> List<Char> {
+  ranges = unicode.property_ranges(property) else panic("{property} isn't a property")
+  var characters = List<Char>()
+  for range in ranges.chunks(2) {
+    for code in range[0]..=range[1] {
+      characters.push(Char.of(u32(code)) else panic("{property} has a surrogate"))
+    }
+  }
+
+  characters
+}
+
+// The characters that take up no room on the page.
+pub fn hidden_characters() -> List<Char> {
+  spaces = characters_with("White_Space")
+  characters_with("Control").filter(c => not spaces.has(c))
+    + characters_with("Default_Ignorable_Code_Point")
+}
+
+// The characters that put no ink on the page. U+2800 is the braille cell that has no dots.
+pub fn blank_characters() -> List<Char> {
+  hidden_characters() + characters_with("White_Space") + ['\u{2800}']
+}
