@@ -21,7 +21,9 @@
 - An optional field that's left out breaks only `required` and `includes`, and the rules inside it
   don't apply. A date that's left out puts no limit on another.
 - Blank text is judged by every rule on it, so it can break both `required` and `length`.
-- A length counts the characters that a reader sees, without spaces or invisible ones at the ends.
+- Text is blank if it has only spaces, blank braille cells, and control or other invisible characters.
+- A length counts the characters that a reader sees, and each space or line break between them.
+  Invisible ones never count, so `at_most` puts no limit on a text's bytes.
 - The lookup is asked once for each title number, exactly as it was lodged. An unknown title gives a
   requisition at each place that names it, with invisible and control characters escaped.
 - `includes` matches a text exactly, with no regard for other spellings or capitals.

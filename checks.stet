@@ -9,6 +9,7 @@ import ./meaning {
 }
 import ./rules { Condition, Range, Rule }
 import ./values { Field, Value }
+import ./visibility { visible_part }
 
 // Lists a record's checks in the order of its fields. A field's own rules come in the order that
 // they're declared, and before the rules on anything inside it.
@@ -127,9 +128,4 @@ fn is_given(value: Value) -> Bool {
     :list(items) => not items.is_empty()
     :date(_) | :area(_) | :record(_) | :choice(_, _) | :other => true
   }
-}
-
-// Drops the spaces and invisible characters at both ends, so that padding can't meet a rule.
-internal fn visible_part(text: Str) -> Str {
-  unicode.trim_where(text, c => c.is_space() or unicode.is_default_ignorable(c))
 }

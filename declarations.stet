@@ -3,6 +3,7 @@
 
 import type_parts { Place, Refused }
 import ./rules { Condition, Range, Rule }
+import ./visibility { visible_part }
 
 // What a field's type can hold, whether or not it's optional.
 internal type Kind =
@@ -26,7 +27,7 @@ internal fn refuse_mistakes(fields: [Declared]) fails Refused {
 }
 
 fn mistake_in(rule: Rule, on: Declared, siblings: [Declared]) -> Text? {
-  if rule.wording.is_blank() { return "has no wording" }
+  if visible_part(rule.wording).is_empty() { return "has no wording" }
   kind = kind_at_depth(on.kind, rule.depth) else return "is only for a list's items"
 
   match rule.condition {

@@ -1,11 +1,11 @@
 // Decides which rules are broken, and writes a requisition for each.
 
 import time { Date }
-import unicode
 import ./area { Area, Unit }
 import ./meaning { notes_rounding }
 import ./notice { Notice }
 import ./rules { Range }
+import ./visibility { is_blank }
 
 // One rule, at one place in a record.
 internal data Check { path: Text, wording: Str, finding: Finding }
@@ -138,7 +138,7 @@ fn describe<T>(
 fn quoted(text: Str) -> Text {
   var escaped = ""
   for c in text.chars {
-    if c.is_unsafe_to_print() or unicode.is_default_ignorable(c) or (c.is_space() and c != ' ') {
+    if c.is_unsafe_to_print() or (is_blank(c) and c != ' ') {
       escaped.add("\\u\{{Int(c).hex(1)}}")
     } else {
       if c is '"' | '\\' { escaped.push('\\') }

@@ -4,10 +4,10 @@
 import time { Date }
 import unicode
 import ./area { Area, Unit }
-import ./checks { visible_part }
 import ./notice { Notice }
 import ./rules { Condition, Range, Rule }
 import ./values { Field, Value }
+import ./visibility { visible_part }
 
 // Whether a value meets a rule. `siblings` are the fields of the record that it's in.
 internal spec fn meets(

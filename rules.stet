@@ -38,7 +38,8 @@ pub fn includes(wording: Str, field: Str, value: Str) -> Rule uses nothing {
   Rule { condition: :includes(field, value), wording }
 }
 
-// Limits a text's characters, as a reader would count them, leaving out spaces at its ends.
+// Limits a text's characters, as a reader would count them. That leaves out invisible ones, and
+// spaces at its ends.
 pub fn length(wording: Str, at_least: Size? = none, at_most: Size? = none) -> Rule uses nothing {
   Rule { condition: :length(Range { low: at_least, high: at_most }), wording }
 }
