@@ -16,6 +16,13 @@ test reprinted {
   "0.000000000001000000000000000000 acre" => "0.000000000001 acres"
 }
 
+test "any kind of space will do around a number and between a unit's words" {
+  space = each("\u{a0}", "\u{202f}", "\u{2009}", "\u{3000}", "\t", "  ")
+  expect reprinted("2.5{space}ha") == "2.5 ha"
+  expect reprinted("{space}500 square{space}metres{space}") == "500 m²"
+  expect reprinted("1{space}000 m²") == "refused"
+}
+
 test "what isn't plainly an area is refused" {
   text = each("", "ha", ". ha", "5", "5. ha", "-1 ha", "1e3 ha", "1.2.3 ha", "5 roods", "1 000 m²")
   expect Area.read(text) is none
