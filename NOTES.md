@@ -29,4 +29,5 @@
 - `includes` matches a text exactly, with no regard for other spellings or capitals.
 - A path leaves out a variant's case, unless the case is the whole instrument and has rules on a
   value with no name. Several values with no names are numbered, as a list's are.
-- A comma in an area has to separate thousands, so "1,5 ha" is refused.
+- A comma in an area has to separate thousands, so "1,5 ha" is refused. Any kind of space may go
+  before its unit, but none inside its number.

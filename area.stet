@@ -4,6 +4,7 @@ pub module
 
 import type_parts { Nothing, Refused }
 import u128 { U128 }
+import unicode
 
 const max_places = 12
 const trillion = 1_000_000_000_000
@@ -184,9 +185,9 @@ pub Area is Shown, FromText {
   // Reads an area such as "2.5 ha", "1 acre" or "4,046.8564224 m²". Returns none if it isn't one,
   // or if it has more digits than an Area holds, since dropping any would round it.
   fn read(text: Str) -> Area? uses nothing {
-    trimmed = text.trim()
+    trimmed = unicode.trim(text)
     number_size = trimmed.skip(0, number_bytes)
-    unit = try unit_named(trimmed[number_size..].trim().lower_ascii())
+    unit = try unit_named(unicode.words(trimmed[number_size..]).join(" ").lower_ascii())
     (before_point, after_point) = trimmed[..number_size].cut('.')
     whole = if before_point.is_empty() and after_point is not none {
       0
