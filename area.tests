@@ -111,3 +111,24 @@ test "a printed area is exact, or is close and has the exact one beside it" (
     expect printed_size(figure) == size
   }
 }
+
+type Digit = Int where 0 <= it <= 9
+
+fn written(digits: [Digit], most: Size) -> Text {
+  digits.first_items(most).map(digit => "{digit}").join("")
+}
+
+test "an area is read as exactly what was written, or is refused for having too many digits" (
+  before_point: List<Digit>,
+  after_point: List<Digit>,
+  unit: Unit,
+) {
+  whole = "0" + written(before_point, 22)
+  fraction = written(after_point, 22) + "0"
+  text = "{whole}.{fraction} {unit.plural}"
+  fits = whole.trim_start_chars("0").size <= 15 and fraction.trim_end_chars("0").size <= 12
+
+  area = Area.read(text)
+  expect (area is not none) == fits
+  if area is some(read) { expect printed_size("{read}") == printed_size(text) }
+}

@@ -69,6 +69,15 @@ test "there's no notice if the register doesn't answer" {
   expect examined(Easement { burdened: "A1" }) fails NoAnswer {}
 }
 
+test "there's no notice if the register stops answering partway through" {
+  answered = each(0..4)
+  benefited: List<Text> = ["A1", "X7", "B2", "Y8"]
+  expect examine(Easement { burdened: none, benefited }, :hectares, number => {
+    if number == benefited[answered] { fail NoAnswer {} }
+    number is "A1" | "B2"
+  }) fails NoAnswer {}
+}
+
 test "a lodged title can't forge a requisition, or hide a character" {
   notice = examined(Easement { burdened: "A1\"\\\n2. fee: Pay\u{a0}me\u{200b}\u{1b}\u{202e}" })
   expect notice.requisitions[0].particulars
