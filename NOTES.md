@@ -6,6 +6,12 @@
 - **When can't an area be shown exactly?** Here, only when its decimal in the notice's unit never
   ends, which only happens in acres. So one acre is shown as 0.40468564224 ha, and not cut to a
   fixed number of places. The exact value beside a rounded one is in the unit that it was written in.
+- **Is any title register only reachable over HTTP?** A lookup can't make a request, even a GET,
+  since the compiler can't tell that it changes nothing. Such a caller has to fetch its titles
+  first. Allowing requests would give up the check that asking changes nothing.
+- **Can an instrument nest thousands of levels deep?** It's assumed not, and there's no limit.
+  Each level holds its whole path, so 4,000 levels take 0.1 s, and 16,000 take 3 s and nearly 4 GB.
+  The alternative is to refuse an instrument past a depth that the caller chooses.
 
 ## Rules that must always hold
 1. Every broken rule gives exactly one requisition, under its field's path and in the rule's own

@@ -40,7 +40,7 @@ fn main() {
    Lodged: 0.9884 acres (rounded; exactly 0.4 ha). Minimum: 1 acre.
 ```
 
-`examine` takes the record, the notice's unit (`:square_metres`, `:hectares` or `:acres`) and your title lookup. The lookup may read a database but can't change anything, and if it fails, `examine` fails with it. To lay a notice out yourself, use `notice.requisitions`, each of which has a `number`, `path`, `wording` and `particulars`. `notice.is_empty()` says that no rule is broken. demo/main.stet is a longer example.
+`examine` takes the record, the notice's unit (`:square_metres`, `:hectares` or `:acres`) and your title lookup. The lookup may read a database or a file but can't change anything, so it can't make an HTTP request, even a GET. If it fails, `examine` fails with it. To lay a notice out yourself, use `notice.requisitions`, each of which has a `number`, `path`, `wording` and `particulars`. `notice.is_empty()` says that no rule is broken. demo/main.stet is a longer example.
 
 ## Rules
 Each rule takes its wording first. A range includes its limits, and either one may be left out.
@@ -59,7 +59,7 @@ Each rule takes its wording first. A range includes its limits, and either one m
 
 A rule that doesn't fit its field, such as `length` on a date, stops your build at that field. Don't write these rules as a type's `where`, since a faulty instrument then couldn't be held in order to be examined.
 
-Records, variants, optionals and lists can nest freely, and a variant's case that holds one value can have rules too. A Map or a Set can't be checked, so leave such a field out with `skip`.
+Records, variants, optionals and lists can nest freely, and a variant's case that holds one value can have rules too. A Map or a Set can't be checked, so leave such a field out with `skip`. Time and memory grow with the square of the depth of nesting, which matters from a few thousand levels. JSON stops at 100 by default.
 
 ## Areas
 An `Area` is written as `"2.5 ha"`, `"1 acre"` or `"4,046.8564224 m²"`, in a literal, in JSON or for `Area.read(text)`. It holds 15 digits before the point and 12 after, and more are refused, never rounded. `area.text_in(unit)` converts it, and gives every digit if the decimal ends. If it doesn't, it gives four places with the exact value beside them.
@@ -70,7 +70,7 @@ An `Area` is written as `"2.5 ha"`, `"1 acre"` or `"4,046.8564224 m²"`, in a li
 - The notice is empty exactly when every field, however deeply nested, keeps every rule on it.
 - A title passes exactly when the lookup says that it exists, spelled as it was lodged.
 - Areas are compared exactly, with an acre of 4,046.8564224 m².
-- If a requisition's lodged area or limit can't be shown exactly in the notice's unit, the requisition has that area in full, in the unit that it was written in. `text_in` puts it right after the figure, and adds no note to an exact one.
+- If a requisition's lodged area or limit can't be shown exactly in the notice's unit, the requisition has that area in full, in the unit that it was written in. `text_in` ends with that note exactly when the area can't be shown exactly.
 
 These are proved too:
 - Requisitions are numbered from one with no gaps, and a notice's text has each one whole, once and in order.
@@ -79,10 +79,10 @@ These are proved too:
 
 ## What's only tested
 - Reading any other type of record into the tree, with its fields' names and order, and the rules that its declarations make.
-- Which characters are invisible, and so whether a text is blank and how long it is.
+- Which characters are invisible, and so whether a text is blank and how long it is. The tests try each one in Unicode's tables.
 - Lookups that use a port or can fail, and that each title is asked about only once.
-- Reading an area from text, and writing a converted number as digits in the notice's unit. Printed areas are compared with unlimited integers.
+- Reading an area from text, and that the figure in a requisition or from `text_in` is the converted number, in the unit that was asked for. Printed areas are compared with unlimited integers.
 - The rest of a requisition's particulars, such as what was lodged and how a title is quoted.
 - Refusing a rule that doesn't fit its field. The proofs are about calls that return, and `examine` may panic if such a rule ever got past the build.
 
-The compiler checks that a lookup changes nothing.
+The compiler checks that a lookup changes nothing, though it may log or print. If a host answers a port of yours, the compiler trusts its operation's `readonly`.

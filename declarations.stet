@@ -1,5 +1,6 @@
 // Finds mistakes in how rules are declared. It runs as the caller's program is built, so a rule
-// that could never be judged, or never be met, doesn't get as far as a notice.
+// that doesn't fit its field doesn't get as far as a notice. It looks at one rule at a time, and
+// won't find two that contradict each other.
 
 import type_parts { Place, Refused }
 import ./rules { Condition, Range, Rule }
