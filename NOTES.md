@@ -1,17 +1,8 @@
 # Notes
 
 ## Open questions about the spec
-- **Is `parties[2]` the second party or the third?** It's the second here. People read a notice, and
-  its requisitions count from one too.
-- **When can't an area be shown exactly?** Here, only when its decimal in the notice's unit never
-  ends, which only happens in acres. So one acre is shown as 0.40468564224 ha, and not cut to a
-  fixed number of places. The exact value beside a rounded one is in the unit that it was written in.
-- **Is any title register only reachable over HTTP?** A lookup can't make a request, even a GET,
-  since the compiler can't tell that it changes nothing. Such a caller has to fetch its titles
-  first. Allowing requests would give up the check that asking changes nothing.
-- **Can an instrument nest thousands of levels deep?** It's assumed not, and there's no limit.
-  Each level holds its whole path, so 4,000 levels take 0.1 s, and 16,000 take 3 s and nearly 4 GB.
-  The alternative is to refuse an instrument past a depth that the caller chooses.
+- **Are leading zeros plain digits in a share?** They are here, as in an area, so `01/02` is a half.
+  A share with no slash has to be just `1`, so `01` is unreadable, as `2` is.
 
 ## Rules that must always hold
 1. Every broken rule gives exactly one requisition, under its field's path and in the rule's own
@@ -21,8 +12,12 @@
 4. An area is judged and converted exactly, with an acre of 4,046.8564224 square metres.
 5. No area is rounded silently: a rounded figure always has the exact one beside it.
 6. A title number passes only if the register said that it exists, and asking changes nothing.
+7. Totals are exact: parts that make up the whole always pass, and a shortfall or excess beyond the
+   tolerance never does, however small.
+8. No total or difference is rounded silently.
 
 ## Other rules that a user would notice
+- A path counts a list's items from one, so `parties[2]` is the second party.
 - A field's rules are reported in the order that they're declared, before anything inside the field.
 - An optional field that's left out breaks only `required` and `includes`, and the rules inside it
   don't apply. A date that's left out puts no limit on another.
@@ -37,3 +32,10 @@
   value with no name. Several values with no names are numbered, as a list's are.
 - A comma in an area has to separate thousands, so "1,5 ha" is refused. Any kind of space may go
   before its unit, but none inside its number.
+- Any kind of space may go at a share's ends and around its slash, as in an area. An invisible
+  character makes it unreadable.
+- A share may be more than one, as `3/2` is. It's readable, and counts toward the total.
+- If a list's item is left out, so is its area, share or text. It keeps its number in a path.
+- On a list of lists, `each_item` judges each inner list by itself. Each one's areas are compared
+  with the same whole, and a text in two of them isn't a repeat.
+- A variant's case can't declare that areas add up, since there's no whole beside its one value.
