@@ -2,7 +2,7 @@
 
 import unicode
 import ./coverage { cover, is_finding_for }
-import ./judging { Check, Finding, is_acceptable }
+import ./judging { Check, Finding, Repeat, is_acceptable }
 import ./meaning {
   Place, applies, case_of, demands_at, demands_on, field_demands, field_path, item_demands, meets,
   own_demands,
@@ -104,8 +104,44 @@ fn measure(condition: Condition, value: Value, siblings: [Field]) -> Finding? {
     }
     (:area(range), :area(area)) => :area(area, range)
     (:registered_title, :text(number)) => :title(number)
+    (:no_repeats(field), :list(items)) => :repeats(find_repeats(items, field), field)
     else => panic("the build refuses a rule that doesn't fit its field's type")
   }
+}
+
+// Lists the texts that several items have, in order of first appearance.
+fn find_repeats(items: [Value], field: Str?) -> List<Repeat> {
+  from items
+
+  var positions = Map<Str, List<Size>>()
+  for at, item in items {
+    if text_of(item, field) is some(text) { positions.get_or_insert(text, []).push(at) }
+  }
+
+  var repeats = List<Repeat>()
+  for text, found in positions {
+    if found.size > 1 and is_given(:text(text)) { repeats.push(Repeat { text, positions: found }) }
+  }
+
+  repeats
+}
+
+// Returns none if the item or its text was left out.
+fn text_of(item: Value, field: Str?) -> Str? {
+  from item
+
+  match part_of(item, field) {
+    :text(text) => text
+    :absent => none
+    else => panic("the build refuses a rule whose parts aren't text")
+  }
+}
+
+// What a list's rule is about in one item: the field that it names, or else the item itself.
+fn part_of(item: Value, field: Str?) -> read Value {
+  from item
+
+  if item is :record(fields) and field is some(name) { value_named(fields, name) } else { item }
 }
 
 fn has_field(item: Value, name: Str, wanted: Str) -> Bool {

@@ -46,6 +46,7 @@ fn mistake_in(rule: Rule, on: Declared, siblings: [Declared]) -> Text? {
       if is_other_date { none } else { "names `{name}`, which isn't another date in its record" }
     }
     :area(range) => mistake_in_range(range, (a, b) => a.is_smaller_than(b))
+    :no_repeats(field) => mistake_in_parts(kind, field, "text", part => part is :text)
   }
 }
 
@@ -64,6 +65,18 @@ fn mistake_in_includes(kind: Kind, field: Str, value: Str) -> Text? {
     :choice(cases) if cases.any(name => name == value) => none
     else => "asks for \"{value}\", which `{field}` can never be"
   }
+}
+
+// A list's parts are its items' `field`, or the items themselves if the rule names none.
+fn mistake_in_parts(kind: Kind, field: Str?, wanted: Str, fits: fn(Kind) -> Bool) -> Text? {
+  :list(item) = kind else return "is only for a list"
+  name = field else {
+    return if fits(item) { none } else { "names no field, so each item has to be {wanted}" }
+  }
+
+  :record(fields) = item else return "names `{name}`, but the list's items aren't records"
+  part = fields.get(name) else return "names `{name}`, which the list's items don't have"
+  if fits(part) { none } else { "names `{name}`, which isn't {wanted}" }
 }
 
 fn mistake_in_range<T>(range: Range<T>, is_less: fn(T, T) -> Bool) -> Text? {

@@ -18,6 +18,10 @@ internal type Finding =
   | date(Date, Range<Date>)
   | area(Area, Range<Area>)
   | title(Str)
+  | repeats(List<Repeat>, field: Str?)
+
+// A text that several of a list's items have. Positions count from zero.
+internal data Repeat { text: Str, positions: List<Size> }
 
 // Returns the title numbers that the register has, among those in `checks`. Each is asked about
 // once, so a notice can't both accept and reject it.
@@ -68,7 +72,7 @@ internal fn write_notice(checks: [Check], confirmed: Set<Text>, unit: Unit) -> N
   var notice = Notice()
   for check in checks {
     if is_broken(check.finding, confirmed) {
-      notice.add(check.path, check.wording, particulars(check.finding, unit))
+      notice.add(check.path, check.wording, particulars(check.finding, check.path, unit))
     }
   }
 
@@ -87,6 +91,7 @@ internal spec fn is_acceptable(finding: Finding, confirmed: Set<Text>) -> Bool {
       (range.low else area).true_size() <= area.true_size() <= (range.high else area).true_size()
     }
     :title(number) => confirmed.has(number)
+    :repeats(repeats, _) => repeats.size == 0
   }
 }
 
@@ -99,6 +104,7 @@ fn is_broken(finding: Finding, confirmed: Set<Text>) -> Bool {
     :date(date, range) => is_outside(date, range, (a, b) => a < b)
     :area(area, range) => is_outside(area, range, (a, b) => a.is_smaller_than(b))
     :title(number) => not confirmed.has(number)
+    :repeats(repeats, _) => not repeats.is_empty()
   }
 }
 
@@ -107,8 +113,8 @@ fn is_outside<T>(value: T, range: Range<T>, is_less: fn(T, T) -> Bool) -> Bool {
     or (range.high is some(high) and is_less(high, value))
 }
 
-// Says what was lodged and what the rule allows, with areas in `unit`.
-fn particulars(finding: Finding, unit: Unit) -> Text? {
+// Says what was lodged at `path` and what the rule allows, with areas in `unit`.
+fn particulars(finding: Finding, path: Str, unit: Unit) -> Text? {
   claim if finding is :area(area, range) { notes_rounding(result, area, range, unit) }
 
   match finding {
@@ -118,6 +124,8 @@ fn particulars(finding: Finding, unit: Unit) -> Text? {
     :date(date, range) => describe(date, range, day => "{day}", "Earliest", "Latest")
     :area(area, range) => describe(area, range, size => size.text_in(unit))
     :title(number) => "Lodged: {quoted(number)}."
+    :repeats(repeats, field) =>
+      repeats.map(repeat => describe_repeat(repeat, path, field)).join(" ")
   }
 }
 
@@ -132,6 +140,15 @@ fn describe<T>(
   if range.low is some(low) { text.add(" {low_label}: {show(low)}.") }
   if range.high is some(high) { text.add(" {high_label}: {show(high)}.") }
   text
+}
+
+fn describe_repeat(repeat: Repeat, path: Str, field: Str?) -> Text {
+  places = repeat.positions.map(at => path_to_part(path, at, field))
+  "Repeated: {quoted(repeat.text)} at {places.join(", ")}."
+}
+
+fn path_to_part(list_path: Str, at: Size, field: Str?) -> Text {
+  if field is some(name) { "{list_path}[{at + 1}].{name}" } else { "{list_path}[{at + 1}]" }
 }
 
 // Lodged text mustn't be able to add lines to a notice, or to hide what's wrong with it.

@@ -30,6 +30,9 @@ internal spec fn meets(
       (range.low else area).true_size() <= area.true_size() <= (range.high else area).true_size()
     }
     (:registered_title, :text(number)) => title_exists(number)
+    (:no_repeats(field), :list(items)) => every second in 0..items.size {
+      every first in 0..second { not is_repeat(items[first], items[second], field) }
+    }
 
     // Anything else is given, for `required`, or is left out, for the other rules.
     else => true
@@ -50,6 +53,28 @@ spec fn date_named(fields: [Field], name: Str) -> Date? {
   at = try fields.find_where(field => field.name == name)
   :date(date) = fields[at].value else return none
   date
+}
+
+spec fn named(fields: [Field], name: Str) -> Value {
+  at = fields.find_where(field => field.name == name) else return :absent
+  fields[at].value
+}
+
+// What a list's rule is about in one of its items.
+spec fn part_in(item: Value, field: Str?) -> Value {
+  match (item, field) {
+    (:record(fields), some(name)) => named(fields, name)
+    else => item
+  }
+}
+
+internal spec fn text_in(item: Value, field: Str?) -> Str? {
+  if part_in(item, field) is :text(text) { text } else { none }
+}
+
+internal spec fn is_repeat(first: Value, second: Value, field: Str?) -> Bool {
+  text = text_in(first, field) else return false
+  text_in(second, field) == text and visible_part(text).size > 0
 }
 
 // A rule doesn't apply if a value that it's about was left out, unless it asks for that value.

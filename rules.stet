@@ -25,6 +25,7 @@ internal type Condition =
   | not_after(field: Text)
   | area(Range<Area>)
   | registered_title
+  | no_repeats(field: Text?)
 
 // Both ends are inside the range. None means that there's no limit on that side.
 internal data Range<T> { low: T?, high: T? }
@@ -73,6 +74,12 @@ pub fn area_range(wording: Str, at_least: Area? = none, at_most: Area? = none) -
 // A text is a title number that the caller's register has.
 pub fn registered_title(wording: Str) -> Rule uses nothing {
   Rule { condition: :registered_title, wording }
+}
+
+// No two of a list's items have the same text in `field`, exactly as it was lodged. With no field,
+// the items are the texts. Blank and left-out ones never count.
+pub fn no_repeats(wording: Str, field: Str? = none) -> Rule uses nothing {
+  Rule { condition: :no_repeats(field), wording }
 }
 
 // Applies a rule to each item of a list, and not to the list itself.

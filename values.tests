@@ -1,6 +1,6 @@
 import ./checks { list_checks }
 import ./rules {
-  area_range, count, date_range, each_item, includes, length, not_after, not_before,
+  area_range, count, date_range, each_item, includes, length, no_repeats, not_after, not_before,
   registered_title, required,
 }
 import ./tests/helpers { blank_characters }
@@ -90,6 +90,29 @@ Unnamed is Checked { it as [includes("Name a lessor.", "", "lessor")] }
 
 test "a tuple's value can't be named by an empty name" {
   expect refusal<Unnamed>() == "Rule 1 on `it` names ``, which the list's items don't have."
+}
+
+data Lot<T> { part: T }
+data Distinct<T> { it: T }
+data DistinctLots<T> { it: T }
+
+Distinct<T: Checked> is Checked { it as [no_repeats("List it once.")] }
+DistinctLots<T: Checked> is Checked { it as [no_repeats("List it once.", field: "part")] }
+
+test "a rule against repeats has to name a text in each item, or none if the items are texts" {
+  expect refusal<Distinct<List<Name?>?>>() == "accepted"
+  expect refusal<DistinctLots<List<Lot<Str?>?>>>() == "accepted"
+  expect refusal<Distinct<Text>>() == "Rule 1 on `it` is only for a list."
+  expect refusal<Distinct<List<Lot<Text>>>>()
+    == "Rule 1 on `it` names no field, so each item has to be text."
+  expect refusal<Distinct<List<List<Text>>>>().ends_with("so each item has to be text.")
+  expect refusal<DistinctLots<List<Text>>>()
+    == "Rule 1 on `it` names `part`, but the list's items aren't records."
+  expect refusal<DistinctLots<List<Playing<Text>>>>()
+    == "Rule 1 on `it` names `part`, which the list's items don't have."
+  expect refusal<DistinctLots<List<Lot<Role>>>>()
+    == "Rule 1 on `it` names `part`, which isn't text."
+  expect refusal<DistinctLots<List<Lot<List<Text>>>>>().ends_with("which isn't text.")
 }
 
 data Term<Start, End> { start: Start, end: End }
@@ -183,6 +206,8 @@ fn accepted_rules<T: Checked>(value: T) -> Int {
     not_after("w", "other"),
     area_range("w", at_most: "1 ha"),
     registered_title("w"),
+    no_repeats("w"),
+    no_repeats("w", "role"),
   ].list()
 
   var accepted = 0
@@ -219,7 +244,8 @@ test "every rule that the build accepts is judged" {
   expect accepted_rules(7) == 1
   expect accepted_rules(Role.lessor) == 1
   expect accepted_rules(party) == 1
-  expect accepted_rules<List<Text>>(["x"]) == 5
+  expect accepted_rules<List<Text>>(["x"]) == 6
+  expect accepted_rules<List<Playing<Text>>>([Playing { role: "1", understudies: [] }]) == 5
   expect accepted_rules<[Date]>([new_year]) == 6
   expect accepted_rules<[Area; 1]>([area]) == 4
   expect accepted_rules<List<Playing<Role>>>([party]) == 4

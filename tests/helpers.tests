@@ -1,4 +1,4 @@
-import requisitions { Checked, Notice }
+import requisitions { AreaUnit, Checked, Notice }
 import time { Date }
 import unicode
 
@@ -14,6 +14,12 @@ pub fn faulted(instrument: any Checked) -> List<Text> {
 // Each requisition as "path: wording", which tells one rule from another at the same path.
 pub fn faults(instrument: any Checked) -> List<Text> {
   notice_for(instrument).requisitions.map(found => "{found.path}: {found.wording}")
+}
+
+// Each requisition as "path: particulars".
+pub fn details(instrument: any Checked, unit: AreaUnit = :hectares) -> List<Text> {
+  notice = requisitions.examine(instrument, unit, _ => false)
+  notice.requisitions.map(found => "{found.path}: {found.particulars else ""}")
 }
 
 pub fn day(text: Str) -> Date { Date.read(text) else panic("{text} isn't a date") }

@@ -1,0 +1,100 @@
+// The rule that nothing is listed twice.
+
+import requisitions { Checked }
+import requisitions/rules { each_item, no_repeats }
+import ./helpers { blank_characters, details, notice_for }
+
+data Premises { titles: List<Text?>? }
+data Lease { premises: Premises }
+
+Premises is Checked {
+  may read
+  titles as [no_repeats("List each title once.")]
+}
+
+test "each repeated text has a sentence, in order of first appearance, with all of its places" {
+  premises = Premises { titles: ["WK2", "WK1", "WK1", "", "wk1", "", "WK2", "WK1"] }
+  expect "{notice_for(Lease { premises })}"
+    == "1. premises.titles: List each title once.\n"
+      + `   Repeated: "WK2" at premises.titles[1], premises.titles[7].`
+      + ` Repeated: "WK1" at premises.titles[2], premises.titles[3], premises.titles[8].`
+      + "\n"
+}
+
+test "an empty or left-out list has no repeats" {
+  expect details(Premises { titles: [] }).is_empty()
+  expect details(Premises { titles: none }).is_empty()
+}
+
+test "texts that only look alike aren't repeats" {
+  other = each("É1 ", " É1", "é1", "É\u{200b}1", "E\u{301}1", "É01")
+  expect details(Premises { titles: ["É1", other] }).is_empty()
+}
+
+test "blank and left-out texts are never repeats" {
+  blanks: List<Text?> = blank_characters().map(c => some("{c} ")) + [none]
+  expect details(Premises { titles: blanks + blanks }).is_empty()
+}
+
+test "a repeated text can't forge a requisition, or hide a character" {
+  title = "A\"\n2. fee:\u{200b}"
+  expect details(Premises { titles: [title, title] })
+    == [`titles: Repeated: "A\"\u{a}2. fee:\u{200b}" at titles[1], titles[2].`]
+}
+
+data Lot { name: Text = "the same", title: Text? }
+data Plan { lots: List<Lot?> }
+
+Plan is Checked {
+  may read
+  lots as [no_repeats("List each title once.", field: "title")]
+}
+
+type Few = Int where 0 <= it <= 5
+
+test "repeats agree with a search of every pair" (draft: List<Few>) {
+  lots: List<Lot?> = draft.map(number => match number {
+    0 => none
+    1 => some(Lot { title: none })
+    2 => some(Lot { title: " " })
+    else => some(Lot { title: "WK{number}" })
+  })
+
+  var sentences = List<Text>()
+  for first, number in draft {
+    if number <= 2 or draft[..first].has(number) or draft.count(n => n == number) == 1 { continue }
+    var places = List<Text>()
+    for at, other in draft {
+      if other == number { places.push("lots[{at + 1}].title") }
+    }
+
+    sentences.push("Repeated: \"WK{number}\" at {places.join(", ")}.")
+  }
+
+  expected: List<Text> = if sentences.is_empty() { [] } else { ["lots: {sentences.join(" ")}"] }
+  expect details(Plan { lots }) == expected
+}
+
+data Staged { stages: List<List<Lot>> }
+
+Staged is Checked {
+  may read
+  stages as [each_item(no_repeats("List each title once.", field: "title"))]
+}
+
+test "each list in a list of lists is judged by itself" {
+  (a, b) = (Lot { title: "A" }, Lot { title: "B" })
+  expect details(Staged { stages: [[a, b], [], [b, a, b]] })
+    == [`stages[3]: Repeated: "B" at stages[3][1].title, stages[3][3].title.`]
+}
+
+type Land = titles(List<Text>) | unregistered
+
+Land is Checked {
+  may read
+  titles as [no_repeats("List each title once.")]
+}
+
+test "a case's list can have the rule" {
+  expect details(Land.titles(["A", "A"])) == [`titles: Repeated: "A" at titles[1], titles[2].`]
+}
