@@ -68,7 +68,7 @@ spec fn Area.in_full(self) -> [u8] {
 internal spec fn Area.rounding_note(self) -> [u8] { " (rounded; exactly " + @in_full() + ")" }
 
 // The area in 10^-19 m².
-fn Area.size(self) -> U128 {
+internal fn Area.size(self) -> U128 {
   claim result.value() == @true_size()
   claim never panics
 
@@ -150,7 +150,7 @@ pub fn Area.text_in(self, unit: Unit) -> Text uses nothing {
 }
 
 // Puts a decimal point before the last `places` digits.
-fn with_point(digits: Str, places: Size) -> Text {
+internal fn with_point(digits: Str, places: Size) -> Text {
   padded = digits.pad_start(places + 1, '0')
   "{padded[..padded.size - places]}.{padded[padded.size - places..]}"
 }
@@ -210,6 +210,6 @@ pub Area is FromLiteral<()> {
   fn fill(plan: Area, .._holes: ()) -> Area { plan }
 }
 
-fn with_unit(number: Str, unit: Unit) -> Text {
+internal fn with_unit(number: Str, unit: Unit) -> Text {
   "{number} {if number == "1" { unit.singular } else { unit.plural }}"
 }

@@ -1,4 +1,4 @@
-import big { Nat }
+import ./tests/helpers { printed_size }
 
 fn reprinted(text: Str) -> Text {
   if Area.read(text) is some(area) { "{area}" } else { "refused" }
@@ -71,26 +71,6 @@ test "the largest area converts without overflow" {
   largest: Area = "999999999999999.999999999999 ha"
   expect largest.text_in(:square_metres) == "9,999,999,999,999,999,999.99999999 m²"
   expect largest.text_in(:acres) == "2,471,053,814,671,653.4225 acres (rounded; exactly {largest})"
-}
-
-// What follows reads the printed words back with unlimited integers, and shares no code with Area.
-
-fn nat(digits: Str) -> Nat {
-  Nat.parse_decimal(digits) else panic("{digits} isn't a number")
-}
-
-// The size, in 10^-40 m², of words such as "1,000.5 ha".
-fn printed_size(words: Str) -> Nat {
-  (number, unit) = words.replace(",", "").cut(' ')
-  (whole, fraction) = number.cut('.')
-  ten_millionths = match unit else "" {
-    "m²" => "10000000"
-    "ha" => "100000000000"
-    "acre" | "acres" => "40468564224"
-    else => panic("{words} has no unit")
-  }
-
-  nat("{whole}{(fraction else "").pad_end(33, '0')}").mul(nat(ten_millionths))
 }
 
 test "a printed area is exact, or is close and has the exact one beside it" (

@@ -1,3 +1,4 @@
+import big { Nat }
 import requisitions { AreaUnit, Checked, Notice }
 import time { Date }
 import unicode
@@ -47,4 +48,23 @@ pub fn hidden_characters() -> List<Char> {
 // The characters that put no ink on the page. U+2800 is the braille cell that has no dots.
 pub fn blank_characters() -> List<Char> {
   hidden_characters() + characters_with("White_Space") + ['\u{2800}']
+}
+
+fn nat(digits: Str) -> Nat {
+  Nat.parse_decimal(digits) else panic("{digits} isn't a number")
+}
+
+// The size, in 10^-40 m², of words such as "1,000.5 ha". It uses unlimited integers, and shares no
+// code with Area.
+pub fn printed_size(words: Str) -> Nat {
+  (number, unit) = words.replace(",", "").cut(' ')
+  (whole, fraction) = number.cut('.')
+  ten_millionths = match unit else "" {
+    "m²" => "10000000"
+    "ha" => "100000000000"
+    "acre" | "acres" => "40468564224"
+    else => panic("{words} has no unit")
+  }
+
+  nat("{whole}{(fraction else "").pad_end(33, '0')}").mul(nat(ten_millionths))
 }

@@ -1,0 +1,60 @@
+import ./tests/helpers { printed_size }
+
+fn total_of(areas: [Area]) -> Total {
+  var total = Total.zero()
+  for area in areas { total = total.plus(area) }
+  total
+}
+
+fn added(first: Area, second: Area, unit: Unit) -> Text { total_of([first, second]).text_in(unit) }
+
+test added {
+  "0 ha", "0 acres", :acres                           => "0 acres"
+  "0.5 acres", "2023.4282112 m²", :acres              => "1 acre"
+  "1 ha", "1 acre", :hectares                         => "1.40468564224 ha"
+  "1 ha", "0.000000000001 acres", :hectares           => "1.00000000000040468564224 ha"
+  "1 ha", "1 acre", :acres                            => "3.4711 acres (rounded; exactly 14,046.8564224 m²)"
+  "1 ha", "1 ha", :acres                              => "4.9421 acres (rounded; exactly 20,000 m²)"
+  "0.000000000001 m²", "0.000000000001 acres", :acres =>
+    "0.0000 acres (rounded; exactly 0.0000000040478564224 m²)"
+}
+
+test "a total is rounded to the nearer figure, however near the middle it is" {
+  expect added("0.20234282112 m²", "0.000000000001 m²", :acres).starts_with("0.0001 acres (")
+  expect added("0.202342821118 m²", "0.000000000001 m²", :acres).starts_with("0.0000 acres (")
+}
+
+test "a total can be past 128 bits" {
+  largest: Area = "999999999999999.999999999999 ha"
+  expect total_of(List.filled(1_000, largest)).text_in(:square_metres)
+    == "9,999,999,999,999,999,999,999.99999 m²"
+}
+
+test "a total of one area has the figure that the area has" (area: Area, unit: Unit) {
+  expect Total.of(area).text_in(unit).cut_text("; exactly").0
+    == area.text_in(unit).cut_text("; exactly").0
+}
+
+test "a printed difference is exact, or is close and has the exact one beside it" (
+  parts: List<Area>,
+  whole: Area,
+  unit: Unit,
+) {
+  var sum = Nat.zero()
+  for part in parts { sum = sum.add(printed_size("{part}")) }
+  size = sum.to_integer().sub(printed_size("{whole}").to_integer()).magnitude
+  expect total_of(parts).exceeds(whole) == (sum.compare(printed_size("{whole}")) > 0)
+
+  text = total_of(parts).distance_from(whole).text_in(unit)
+  (figure, exact) = text.cut_text(" (rounded; exactly ")
+  expect figure.ends_with(unit.singular) or figure.ends_with(unit.plural)
+  if exact is some(words) {
+    margin = printed_size("0.00005 acres")
+    expect words.ends_with(" m²)") and printed_size(try words.strip_suffix(")")) == size
+    expect printed_size(figure) != size
+    expect printed_size(figure).compare(size.add(margin)) <= 0
+    expect printed_size(figure).add(margin).compare(size) > 0
+  } else {
+    expect printed_size(figure) == size
+  }
+}
