@@ -8,6 +8,7 @@ import ./meaning {
   own_demands,
 }
 import ./rules { Condition, Range, Rule }
+import ./totals { Total }
 import ./values { Field, Value }
 import ./visibility { visible_part }
 
@@ -104,9 +105,25 @@ fn measure(condition: Condition, value: Value, siblings: [Field]) -> Finding? {
     }
     (:area(range), :area(area)) => :area(area, range)
     (:registered_title, :text(number)) => :title(number)
+    (:areas_add_up(name, field, tolerance), :list(items)) => {
+      if items.is_empty() { return none }
+      :area(whole) = value_named(siblings, name) else return none
+      :area_total(try add_areas(items, field), whole, tolerance)
+    }
     (:no_repeats(field), :list(items)) => :repeats(find_repeats(items, field), field)
     else => panic("the build refuses a rule that doesn't fit its field's type")
   }
+}
+
+// Returns none if an item or its area was left out.
+fn add_areas(items: [Value], field: Str?) -> Total? {
+  var total = Total.zero()
+  for item in items {
+    :area(area) = part_of(item, field) else return none
+    total = total.plus(area)
+  }
+
+  total
 }
 
 // Lists the texts that several items have, in order of first appearance.

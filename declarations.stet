@@ -46,6 +46,10 @@ fn mistake_in(rule: Rule, on: Declared, siblings: [Declared]) -> Text? {
       if is_other_date { none } else { "names `{name}`, which isn't another date in its record" }
     }
     :area(range) => mistake_in_range(range, (a, b) => a.is_smaller_than(b))
+    :areas_add_up(whole, field, _) => {
+      mistake_in_parts(kind, field, "an area", part => part is :area)
+        else mistake_in_whole(whole, siblings)
+    }
     :no_repeats(field) => mistake_in_parts(kind, field, "text", part => part is :text)
   }
 }
@@ -77,6 +81,15 @@ fn mistake_in_parts(kind: Kind, field: Str?, wanted: Str, fits: fn(Kind) -> Bool
   :record(fields) = item else return "names `{name}`, but the list's items aren't records"
   part = fields.get(name) else return "names `{name}`, which the list's items don't have"
   if fits(part) { none } else { "names `{name}`, which isn't {wanted}" }
+}
+
+fn mistake_in_whole(name: Str, siblings: [Declared]) -> Text? {
+  is_area = siblings.any(other => other.name == name and other.kind is :area)
+  if is_area {
+    none
+  } else {
+    "names `{name}` as its whole, which isn't an area in its record"
+  }
 }
 
 fn mistake_in_range<T>(range: Range<T>, is_less: fn(T, T) -> Bool) -> Text? {

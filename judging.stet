@@ -2,9 +2,10 @@
 
 import time { Date }
 import ./area { Area, Unit }
-import ./meaning { notes_rounding }
+import ./meaning { is_close, notes_rounding }
 import ./notice { Notice }
 import ./rules { Range }
+import ./totals { Total }
 import ./visibility { is_blank }
 
 // One rule, at one place in a record.
@@ -18,6 +19,7 @@ internal type Finding =
   | date(Date, Range<Date>)
   | area(Area, Range<Area>)
   | title(Str)
+  | area_total(Total, whole: Area, tolerance: Area?)
   | repeats(List<Repeat>, field: Str?)
 
 // A text that several of a list's items have. Positions count from zero.
@@ -91,6 +93,7 @@ internal spec fn is_acceptable(finding: Finding, confirmed: Set<Text>) -> Bool {
       (range.low else area).true_size() <= area.true_size() <= (range.high else area).true_size()
     }
     :title(number) => confirmed.has(number)
+    :area_total(total, whole, tolerance) => is_close(total.true_size(), whole, tolerance)
     :repeats(repeats, _) => repeats.size == 0
   }
 }
@@ -104,6 +107,8 @@ fn is_broken(finding: Finding, confirmed: Set<Text>) -> Bool {
     :date(date, range) => is_outside(date, range, (a, b) => a < b)
     :area(area, range) => is_outside(area, range, (a, b) => a.is_smaller_than(b))
     :title(number) => not confirmed.has(number)
+    :area_total(total, whole, tolerance) =>
+      total.distance_from(whole).exceeds(tolerance else "0 m²")
     :repeats(repeats, _) => not repeats.is_empty()
   }
 }
@@ -124,6 +129,7 @@ fn particulars(finding: Finding, path: Str, unit: Unit) -> Text? {
     :date(date, range) => describe(date, range, day => "{day}", "Earliest", "Latest")
     :area(area, range) => describe(area, range, size => size.text_in(unit))
     :title(number) => "Lodged: {quoted(number)}."
+    :area_total(total, whole, tolerance) => describe_total(total, whole, tolerance, unit)
     :repeats(repeats, field) =>
       repeats.map(repeat => describe_repeat(repeat, path, field)).join(" ")
   }
@@ -139,6 +145,14 @@ fn describe<T>(
   var text = "Lodged: {show(lodged)}."
   if range.low is some(low) { text.add(" {low_label}: {show(low)}.") }
   if range.high is some(high) { text.add(" {high_label}: {show(high)}.") }
+  text
+}
+
+fn describe_total(total: Total, whole: Area, tolerance: Area?, unit: Unit) -> Text {
+  side = if total.exceeds(whole) { "Over by" } else { "Short by" }
+  var text = "Total: {total.text_in(unit)}. Whole: {whole.text_in(unit)}."
+  text.add(" {side}: {total.distance_from(whole).text_in(unit)}.")
+  if tolerance is some(allowed) { text.add(" Tolerance: {allowed.text_in(unit)}.") }
   text
 }
 

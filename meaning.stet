@@ -30,6 +30,10 @@ internal spec fn meets(
       (range.low else area).true_size() <= area.true_size() <= (range.high else area).true_size()
     }
     (:registered_title, :text(number)) => title_exists(number)
+    (:areas_add_up(name, field, tolerance), :list(items)) => {
+      :area(whole) = named(siblings, name) else return true
+      not has_every_area(items, field) or is_close(total_size(items, field), whole, tolerance)
+    }
     (:no_repeats(field), :list(items)) => every second in 0..items.size {
       every first in 0..second { not is_repeat(items[first], items[second], field) }
     }
@@ -68,6 +72,21 @@ spec fn part_in(item: Value, field: Str?) -> Value {
   }
 }
 
+// There are some items, and none has its area left out.
+internal spec fn has_every_area(items: [Value], field: Str?) -> Bool {
+  items.size > 0 and every item in items { part_in(item, field) is :area(_) }
+}
+
+internal spec fn total_size(items: [Value], field: Str?) -> Int {
+  items.sum(item => if part_in(item, field) is :area(area) { area.true_size() } else { 0 })
+}
+
+// Whether a total is the whole, give or take any tolerance.
+internal spec fn is_close(total: Int, whole: Area, tolerance: Area?) -> Bool {
+  allowed = if tolerance is some(area) { area.true_size() } else { 0 }
+  whole.true_size() - allowed <= total <= whole.true_size() + allowed
+}
+
 internal spec fn text_in(item: Value, field: Str?) -> Str? {
   if part_in(item, field) is :text(text) { text } else { none }
 }
@@ -86,6 +105,8 @@ internal spec fn applies(condition: Condition, value: Value, siblings: [Field]) 
     :required | :includes(_, _) => true
     :not_before(name) | :not_after(name) =>
       value is not :absent and date_named(siblings, name) is not none
+    :areas_add_up(whole, field, _) =>
+      named(siblings, whole) is :area(_) and value is :list(items) and has_every_area(items, field)
     else => value is not :absent
   }
 }

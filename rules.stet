@@ -25,6 +25,7 @@ internal type Condition =
   | not_after(field: Text)
   | area(Range<Area>)
   | registered_title
+  | areas_add_up(whole: Text, field: Text?, tolerance: Area?)
   | no_repeats(field: Text?)
 
 // Both ends are inside the range. None means that there's no limit on that side.
@@ -74,6 +75,14 @@ pub fn area_range(wording: Str, at_least: Area? = none, at_most: Area? = none) -
 // A text is a title number that the caller's register has.
 pub fn registered_title(wording: Str) -> Rule uses nothing {
   Rule { condition: :registered_title, wording }
+}
+
+// The areas in `field` of a list's items total the `whole`, which is an area in the same record as
+// the list, give or take any `tolerance`. With no field, the items are the areas. No total is
+// judged if the list is empty, or if any of those areas is left out.
+pub fn areas_add_up(wording: Str, whole: Str, field: Str? = none, tolerance: Area? = none) -> Rule
+    uses nothing {
+  Rule { condition: :areas_add_up(whole, field, tolerance), wording }
 }
 
 // No two of a list's items have the same text in `field`, exactly as it was lodged. With no field,

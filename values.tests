@@ -1,7 +1,7 @@
 import ./checks { list_checks }
 import ./rules {
-  area_range, count, date_range, each_item, includes, length, no_repeats, not_after, not_before,
-  registered_title, required,
+  area_range, areas_add_up, count, date_range, each_item, includes, length, no_repeats, not_after,
+  not_before, registered_title, required,
 }
 import ./tests/helpers { blank_characters }
 
@@ -115,6 +115,38 @@ test "a rule against repeats has to name a text in each item, or none if the ite
   expect refusal<DistinctLots<List<Lot<List<Text>>>>>().ends_with("which isn't text.")
 }
 
+data Divided<Whole, T> { whole: Whole, it: T }
+data DividedLots<T> { whole: Area, it: T }
+data Wholeless { it: List<Lot<Area>> }
+type DividedCase = parts(List<Area>) | undivided
+
+Divided<Whole: Checked, T: Checked> is Checked { it as [areas_add_up("Resurvey.", "whole")] }
+DividedLots<T: Checked> is Checked { it as [areas_add_up("Resurvey.", "whole", "part")] }
+
+Wholeless is Checked {
+  it as [areas_add_up("Resurvey.", whole: "part", field: "part")]
+}
+
+DividedCase is Checked { parts as [areas_add_up("Resurvey.", whole: "parts")] }
+
+test "a rule that areas add up has to name an area in each item, or none if the items are areas" {
+  expect refusal<Divided<Area?, List<Area?>?>>() == "accepted"
+  expect refusal<DividedLots<List<Lot<Area?>?>>>() == "accepted"
+  expect refusal<Divided<Area, Area>>() == "Rule 1 on `it` is only for a list."
+  expect refusal<Divided<Area, List<Lot<Area>>>>().ends_with("so each item has to be an area.")
+  expect refusal<DividedLots<List<Area>>>().ends_with("but the list's items aren't records.")
+  expect refusal<DividedLots<List<Playing<Area>>>>().ends_with("which the list's items don't have.")
+  expect refusal<DividedLots<List<Lot<Text>>>>().ends_with("names `part`, which isn't an area.")
+}
+
+test "the whole has to be an area in the same record as the list" {
+  expect refusal<Divided<Text, List<Area>>>()
+    == "Rule 1 on `it` names `whole` as its whole, which isn't an area in its record."
+  expect refusal<Divided<List<Area>, List<Area>>>().ends_with("isn't an area in its record.")
+  expect refusal<Wholeless>().ends_with("isn't an area in its record.")
+  expect case_refusal<DividedCase>().ends_with("isn't an area in its record.")
+}
+
 data Term<Start, End> { start: Start, end: End }
 data Misspelled { start: Date, end: Date }
 data Circular { end: Date }
@@ -206,6 +238,8 @@ fn accepted_rules<T: Checked>(value: T) -> Int {
     not_after("w", "other"),
     area_range("w", at_most: "1 ha"),
     registered_title("w"),
+    areas_add_up("w", "whole"),
+    areas_add_up("w", "whole", "role"),
     no_repeats("w"),
     no_repeats("w", "role"),
   ].list()
@@ -216,6 +250,7 @@ fn accepted_rules<T: Checked>(value: T) -> Int {
     refuse_mistakes([
       Declared { name: "it", kind: T.kind(1), rules, place: none },
       Declared { name: "other", kind: :date, rules: [], place: none },
+      Declared { name: "whole", kind: :area, rules: [], place: none },
     ]) catch _ {
       continue
     }
@@ -224,6 +259,7 @@ fn accepted_rules<T: Checked>(value: T) -> Int {
     record = Value.record([
       Field { name: "it", rules, value: Checked.as_value(value) },
       Field { name: "other", rules: [], value: :date(new_year) },
+      Field { name: "whole", rules: [], value: :area("1 ha") },
     ])
 
     expect list_checks(record).size == 1
@@ -247,7 +283,9 @@ test "every rule that the build accepts is judged" {
   expect accepted_rules<List<Text>>(["x"]) == 6
   expect accepted_rules<List<Playing<Text>>>([Playing { role: "1", understudies: [] }]) == 5
   expect accepted_rules<[Date]>([new_year]) == 6
-  expect accepted_rules<[Area; 1]>([area]) == 4
+  expect accepted_rules<[Area; 1]>([area]) == 5
+  expect accepted_rules<List<List<Area>>>([[area]]) == 5
+  expect accepted_rules<List<Playing<Area>>>([Playing { role: area, understudies: [] }]) == 4
   expect accepted_rules<List<Playing<Role>>>([party]) == 4
   expect accepted_rules<List<List<Playing<Role>>>>([[party]]) == 5
 }

@@ -32,6 +32,13 @@ Land is Checked { lot as [rules.count("Add one.", at_least: 1)] }
 fn main() { _ = examine(Land.whole, :acres, _ => true) }
 END
 
+refuses "names \`whole\` as its whole, which isn't an area" <<'END'
+data Lot { area: Area }
+data Plan { whole: Text, lots: List<Lot> }
+Plan is Checked { lots as [rules.areas_add_up("Resurvey.", whole: "whole", field: "area")] }
+fn main() { _ = examine(Plan { whole: "3 ha", lots: [] }, :acres, _ => true) }
+END
+
 refuses "\"1,5 ha\" isn't an area" <<'END'
 fn main() { _ = rules.area_range("Resurvey.", at_least: "1,5 ha") }
 END

@@ -1,7 +1,7 @@
 // Asking the caller's register about title numbers.
 
-import requisitions { Checked, Notice, examine }
-import requisitions/rules { each_item, registered_title }
+import requisitions { Area, Checked, Notice, examine }
+import requisitions/rules { areas_add_up, each_item, no_repeats, registered_title }
 
 port Register {
   has_title(number: Str) readonly within 5s -> Bool
@@ -23,8 +23,8 @@ Easement is Checked {
   benefited as [each_item(registered_title("The benefited land isn't registered."))]
 }
 
-fn examined(easement: Easement) -> Notice {
-  examine(easement, :hectares, number => {
+fn examined(instrument: any Checked) -> Notice {
+  examine(instrument, :hectares, number => {
     :ok(exists) = Register.has_title(number) else fail NoAnswer {}
     exists
   })
@@ -91,4 +91,33 @@ test "a blank that isn't a plain space is shown in a title" {
 
 test "no title takes more than its own line" (number: Text) {
   expect "{examine(Easement { burdened: number }, :acres, _ => false)}".lines().size == 2
+}
+
+data Lot { title: Text, area: Area }
+data Plan { whole: Area, lots: List<Lot> }
+
+Lot is Checked {
+  may read
+  title as [registered_title("No such title.")]
+}
+
+Plan is Checked {
+  may read
+  lots as [no_repeats("List it once.", "title"), areas_add_up("Resurvey.", "whole", "area")]
+}
+
+test "a list's rules come in their declared order, and lots with unknown titles still count" {
+  lot = Lot { title: "WK9", area: "1 ha" }
+  expect "{examined(Plan { whole: "3 ha", lots: [lot, lot] })}" == """
+    1. lots: List it once.
+       Repeated: "WK9" at lots[1].title, lots[2].title.
+    2. lots: Resurvey.
+       Total: 2 ha. Whole: 3 ha. Short by: 1 ha.
+    3. lots[1].title: No such title.
+       Lodged: "WK9".
+    4. lots[2].title: No such title.
+       Lodged: "WK9".
+
+    """
+  expect Register.has_title.calls.map(call => call.args.number) == ["WK9"]
 }

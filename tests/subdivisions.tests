@@ -1,0 +1,108 @@
+// The rule that areas add up.
+
+import requisitions { Area, AreaUnit, Checked }
+import requisitions/rules { area_range, areas_add_up, each_item }
+import ./helpers { details, faults }
+
+data Exact { whole: Area?, parts: List<Area?>? }
+
+Exact is Checked {
+  may read
+  parts as [areas_add_up("Resurvey.", whole: "whole")]
+}
+
+test "parts in mixed units that make up the whole pass, in any notice" {
+  plan = Exact { whole: "2 ha", parts: ["1 ha", "1 acre", "5,953.1435776 m²"] }
+  expect details(plan, each(AreaUnit.all)).is_empty()
+}
+
+test "a rounded total or difference is exact in square metres, and a whole as it was written" {
+  expect details(Exact { whole: "3 acres", parts: ["1 ha", "1 acre"] }, :acres) == [
+    "parts: Total: 3.4711 acres (rounded; exactly 14,046.8564224 m²). Whole: 3 acres."
+      + " Over by: 0.4711 acres (rounded; exactly 1,906.2871552 m²).",
+  ]
+
+  expect details(Exact { whole: "1 ha", parts: ["1 acre", "1 acre"] }, :acres) == [
+    "parts: Total: 2 acres. Whole: 2.4711 acres (rounded; exactly 1 ha)."
+      + " Short by: 0.4711 acres (rounded; exactly 1,906.2871552 m²).",
+  ]
+}
+
+test "a total may be larger and finer than any one area" {
+  huge: Area = "999,999,999,999,999 ha"
+  plan = Exact { whole: "0.000000000001 acres", parts: [huge, huge, huge, huge] }
+  expect details(plan, :square_metres) == [
+    "parts: Total: 39,999,999,999,999,960,000 m². Whole: 0.0000000040468564224 m²."
+      + " Over by: 39,999,999,999,999,959,999.9999999959531435776 m².",
+  ]
+}
+
+test "a difference that's finer than any one area breaks the rule" {
+  expect details(
+    Exact { whole: "0.000000004047 m²", parts: ["0.000000000001 acres"] },
+    :square_metres,
+  )[0].ends_with(" Short by: 0.0000000000001435776 m².")
+}
+
+test "no total is judged if the list is empty, or if anything is left out" {
+  expect details(Exact { whole: "1 ha", parts: [] }).is_empty()
+  expect details(Exact { whole: "1 ha", parts: none }).is_empty()
+  expect details(Exact { whole: none, parts: ["2 ha"] }).is_empty()
+  expect details(Exact { whole: "1 ha", parts: ["2 ha", none] }).is_empty()
+}
+
+data Lot { area: Area?, frontage: Area = "9 ha" }
+data Plan { lots: List<Lot?>, whole: Area = "3 ha" }
+
+Lot is Checked {
+  may read
+  area as [area_range("Too large.", at_most: "2 ha")]
+}
+
+Plan is Checked {
+  may read
+  lots as [areas_add_up("Resurvey.", whole: "whole", field: "area", tolerance: "1 m²")]
+}
+
+fn with_second_lot(area: Area?) -> Plan { Plan { lots: [Lot { area: "1.5 ha" }, Lot { area }] } }
+
+test "a declared tolerance is in the particulars" {
+  expect details(with_second_lot("14,000 m²"))
+    == ["lots: Total: 2.9 ha. Whole: 3 ha. Short by: 0.1 ha. Tolerance: 0.0001 ha."]
+  expect details(with_second_lot("14,000 m²"), :acres)[0]
+    .ends_with(" Tolerance: 0.0002 acres (rounded; exactly 1 m²).")
+}
+
+test "a total may be out by the tolerance, and no more" {
+  expect faults(with_second_lot("14,999 m²")).is_empty()
+  expect faults(with_second_lot("15,001 m²")).is_empty()
+  expect faults(with_second_lot("14,998.999999999999 m²")) == ["lots: Resurvey."]
+  expect faults(with_second_lot("15,001.000000000001 m²")) == ["lots: Resurvey."]
+}
+
+test "no total is judged if a lot or its area is left out" {
+  expect faults(with_second_lot(none)).is_empty()
+  expect faults(Plan { lots: [none, Lot { area: "1 ha" }] }).is_empty()
+}
+
+test "a lot that breaks another rule still counts" {
+  expect faults(Plan { lots: [Lot { area: "0.5 ha" }, Lot { area: "2.5 ha" }] })
+    == ["lots[2].area: Too large."]
+  expect faults(with_second_lot("3 ha")) == ["lots: Resurvey.", "lots[2].area: Too large."]
+}
+
+data Scheme { whole: Area, options: List<List<Area>>, stages: List<Scheme> = [] }
+
+Scheme is Checked {
+  may read
+  options as [each_item(areas_add_up("Resurvey.", whole: "whole", tolerance: "0 acres"))]
+}
+
+test "each list in a list of lists is compared with the whole in its own record" {
+  stage = Scheme { whole: "1 ha", options: [["1 ha"], ["2 ha"]] }
+  scheme = Scheme { whole: "2 ha", options: [["1 ha", "1 ha"], [], ["1 ha"]], stages: [stage] }
+  expect details(scheme) == [
+    "options[3]: Total: 1 ha. Whole: 2 ha. Short by: 1 ha. Tolerance: 0 ha.",
+    "stages[1].options[2]: Total: 2 ha. Whole: 1 ha. Over by: 1 ha. Tolerance: 0 ha.",
+  ]
+}
