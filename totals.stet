@@ -3,6 +3,7 @@
 
 import big { Nat }
 import ./area { Area, Unit, with_point, with_unit }
+import ./division { divide }
 
 // A square metre, as a size.
 const square_metre: u64 = 10_000_000_000_000_000_000
@@ -50,11 +51,4 @@ fn Total.in_square_metres(self) -> Text {
   places = "{rest}".pad_start(19, '0')
   fraction = places.trim_end_chars("0")
   if fraction.is_empty() { "{whole} m²" } else { "{whole}.{fraction} m²" }
-}
-
-fn divide(number: Nat, by: u64) -> (Nat, u64) {
-  require by > 0
-
-  found = number.div_rem(Nat.from_u64(by)) else panic("the divisor isn't 0")
-  (found.quotient, found.remainder.to_u64() else panic("a remainder is under its divisor"))
 }
