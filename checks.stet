@@ -2,12 +2,13 @@
 
 import unicode
 import ./coverage { cover, is_finding_for }
-import ./judging { Check, Finding, Repeat, is_acceptable }
+import ./judging { Check, Finding, Repeat, Unreadable, is_acceptable }
 import ./meaning {
   Place, applies, case_of, demands_at, demands_on, field_demands, field_path, item_demands, meets,
   own_demands,
 }
 import ./rules { Condition, Range, Rule }
+import ./shares { Fraction, Share }
 import ./totals { Total }
 import ./values { Field, Value }
 import ./visibility { visible_part }
@@ -110,6 +111,7 @@ fn measure(condition: Condition, value: Value, siblings: [Field]) -> Finding? {
       :area(whole) = value_named(siblings, name) else return none
       :area_total(try add_areas(items, field), whole, tolerance)
     }
+    (:shares_add_up(field), :list(items)) => measure_shares(items, field)
     (:no_repeats(field), :list(items)) => :repeats(find_repeats(items, field), field)
     else => panic("the build refuses a rule that doesn't fit its field's type")
   }
@@ -124,6 +126,22 @@ fn add_areas(items: [Value], field: Str?) -> Total? {
   }
 
   total
+}
+
+// Returns none if no share is unreadable, but there are none or one was left out.
+fn measure_shares(items: [Value], field: Str?) -> Finding? {
+  var shares = List<Share>(), unreadable = List<Unreadable>()
+  for position, item in items {
+    text = text_of(item, field) else continue
+    match Share.read(text) {
+      some(share) => shares.push(share)
+      none => unreadable.push(Unreadable { text, position })
+    }
+  }
+
+  if not unreadable.is_empty() { return :unreadable(unreadable, field) }
+  if items.is_empty() or shares.size < items.size { return none }
+  :share_total(Fraction.total_of(shares))
 }
 
 // Lists the texts that several items have, in order of first appearance.

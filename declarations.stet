@@ -50,7 +50,8 @@ fn mistake_in(rule: Rule, on: Declared, siblings: [Declared]) -> Text? {
       mistake_in_parts(kind, field, "an area", part => part is :area)
         else mistake_in_whole(whole, siblings)
     }
-    :no_repeats(field) => mistake_in_parts(kind, field, "text", part => part is :text)
+    :shares_add_up(field) | :no_repeats(field) =>
+      mistake_in_parts(kind, field, "text", part => part is :text)
   }
 }
 

@@ -5,6 +5,7 @@ import ./area { Area, Unit }
 import ./meaning { is_close, notes_rounding }
 import ./notice { Notice }
 import ./rules { Range }
+import ./shares { Fraction }
 import ./totals { Total }
 import ./visibility { is_blank }
 
@@ -20,9 +21,14 @@ internal type Finding =
   | area(Area, Range<Area>)
   | title(Str)
   | area_total(Total, whole: Area, tolerance: Area?)
+  | share_total(Fraction)
+  | unreadable(List<Unreadable>, field: Str?)
   | repeats(List<Repeat>, field: Str?)
 
-// A text that several of a list's items have. Positions count from zero.
+// A text that isn't a share. Its position in the list counts from zero.
+internal data Unreadable { text: Str, position: Size }
+
+// A text that several of a list's items have. Their positions count from zero too.
 internal data Repeat { text: Str, positions: List<Size> }
 
 // Returns the title numbers that the register has, among those in `checks`. Each is asked about
@@ -94,6 +100,8 @@ internal spec fn is_acceptable(finding: Finding, confirmed: Set<Text>) -> Bool {
     }
     :title(number) => confirmed.has(number)
     :area_total(total, whole, tolerance) => is_close(total.true_size(), whole, tolerance)
+    :share_total(total) => total.is_one()
+    :unreadable(_, _) => false
     :repeats(repeats, _) => repeats.size == 0
   }
 }
@@ -109,6 +117,8 @@ fn is_broken(finding: Finding, confirmed: Set<Text>) -> Bool {
     :title(number) => not confirmed.has(number)
     :area_total(total, whole, tolerance) =>
       total.distance_from(whole).exceeds(tolerance else "0 m²")
+    :share_total(total) => total.compare_with_one() != 0
+    :unreadable(_, _) => true
     :repeats(repeats, _) => not repeats.is_empty()
   }
 }
@@ -130,6 +140,10 @@ fn particulars(finding: Finding, path: Str, unit: Unit) -> Text? {
     :area(area, range) => describe(area, range, size => size.text_in(unit))
     :title(number) => "Lodged: {quoted(number)}."
     :area_total(total, whole, tolerance) => describe_total(total, whole, tolerance, unit)
+    :share_total(total) =>
+      "Total: {total}. {side(total.compare_with_one() > 0)}: {total.distance_from_one()}."
+    :unreadable(shares, field) =>
+      shares.map(share => describe_unreadable(share, path, field)).join(" ")
     :repeats(repeats, field) =>
       repeats.map(repeat => describe_repeat(repeat, path, field)).join(" ")
   }
@@ -149,11 +163,18 @@ fn describe<T>(
 }
 
 fn describe_total(total: Total, whole: Area, tolerance: Area?, unit: Unit) -> Text {
-  side = if total.exceeds(whole) { "Over by" } else { "Short by" }
   var text = "Total: {total.text_in(unit)}. Whole: {whole.text_in(unit)}."
-  text.add(" {side}: {total.distance_from(whole).text_in(unit)}.")
+  text.add(" {side(total.exceeds(whole))}: {total.distance_from(whole).text_in(unit)}.")
   if tolerance is some(allowed) { text.add(" Tolerance: {allowed.text_in(unit)}.") }
   text
+}
+
+fn side(is_over: Bool) -> Str {
+  if is_over { "Over by" } else { "Short by" }
+}
+
+fn describe_unreadable(share: Unreadable, path: Str, field: Str?) -> Text {
+  "Unreadable: {quoted(share.text)} at {path_to_part(path, share.position, field)}."
 }
 
 fn describe_repeat(repeat: Repeat, path: Str, field: Str?) -> Text {

@@ -6,6 +6,7 @@ import unicode
 import ./area { Area, Unit }
 import ./notice { Notice }
 import ./rules { Condition, Range, Rule }
+import ./shares { Share }
 import ./values { Field, Value }
 import ./visibility { visible_part }
 
@@ -34,6 +35,8 @@ internal spec fn meets(
       :area(whole) = named(siblings, name) else return true
       not has_every_area(items, field) or is_close(total_size(items, field), whole, tolerance)
     }
+    (:shares_add_up(field), :list(items)) => not has_unreadable_share(items, field)
+      and (not has_every_share(items, field) or make_one(shares_in(items, field)))
     (:no_repeats(field), :list(items)) => every second in 0..items.size {
       every first in 0..second { not is_repeat(items[first], items[second], field) }
     }
@@ -91,6 +94,43 @@ internal spec fn text_in(item: Value, field: Str?) -> Str? {
   if part_in(item, field) is :text(text) { text } else { none }
 }
 
+internal spec fn share_in(item: Value, field: Str?) -> Share? {
+  Share.read(try text_in(item, field))
+}
+
+internal spec fn shares_in(items: [Value], field: Str?) -> [Share] {
+  items.filter_map(item => share_in(item, field))
+}
+
+internal spec fn has_unreadable_share(items: [Value], field: Str?) -> Bool {
+  any item in items {
+    text_in(item, field) is not none and share_in(item, field) is none
+  }
+}
+
+// There are some items, and each has a share that can be read.
+internal spec fn has_every_share(items: [Value], field: Str?) -> Bool {
+  items.size > 0 and every item in items { share_in(item, field) is not none }
+}
+
+// Whether the shares total exactly one, when they're added over the product of their denominators.
+internal spec fn make_one(shares: [Share]) -> Bool {
+  total_numerator(shares) == total_denominator(shares)
+}
+
+internal spec fn total_numerator(shares: [Share]) -> Int {
+  last = shares.last() else return 0
+  others = shares[..shares.size - 1]
+  total_numerator(others) * last.denominator + last.numerator * total_denominator(others)
+}
+
+internal spec fn total_denominator(shares: [Share]) -> Int {
+  claim result > 0
+
+  last = shares.last() else return 1
+  total_denominator(shares[..shares.size - 1]) * last.denominator
+}
+
 internal spec fn is_repeat(first: Value, second: Value, field: Str?) -> Bool {
   text = text_in(first, field) else return false
   text_in(second, field) == text and visible_part(text).size > 0
@@ -107,6 +147,8 @@ internal spec fn applies(condition: Condition, value: Value, siblings: [Field]) 
       value is not :absent and date_named(siblings, name) is not none
     :areas_add_up(whole, field, _) =>
       named(siblings, whole) is :area(_) and value is :list(items) and has_every_area(items, field)
+    :shares_add_up(field) => value is :list(items)
+      and (has_unreadable_share(items, field) or has_every_share(items, field))
     else => value is not :absent
   }
 }

@@ -26,6 +26,7 @@ internal type Condition =
   | area(Range<Area>)
   | registered_title
   | areas_add_up(whole: Text, field: Text?, tolerance: Area?)
+  | shares_add_up(field: Text?)
   | no_repeats(field: Text?)
 
 // Both ends are inside the range. None means that there's no limit on that side.
@@ -83,6 +84,13 @@ pub fn registered_title(wording: Str) -> Rule uses nothing {
 pub fn areas_add_up(wording: Str, whole: Str, field: Str? = none, tolerance: Area? = none) -> Rule
     uses nothing {
   Rule { condition: :areas_add_up(whole, field, tolerance), wording }
+}
+
+// The shares in `field` of a list's items total exactly one. With no field, the items are the
+// shares. Each is a text, "1" or a fraction such as "2/3", and any other text breaks the rule. No
+// total is judged if the list is empty, or if a share is left out.
+pub fn shares_add_up(wording: Str, field: Str? = none) -> Rule uses nothing {
+  Rule { condition: :shares_add_up(field), wording }
 }
 
 // No two of a list's items have the same text in `field`, exactly as it was lodged. With no field,

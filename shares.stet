@@ -25,13 +25,17 @@ fn read_term(text: Str) -> Term? { Term.of(try unicode.trim(text).parse_digits(1
 // limit.
 internal type Fraction { numerator: Nat, denominator: Nat }
 
-internal fn Fraction.zero() -> Fraction {
-  Fraction { numerator: Nat.zero(), denominator: Nat.from_u64(1) }
+internal spec fn Fraction.is_one(self) -> Bool { @numerator.value() == @denominator.value() }
+
+internal fn Fraction.total_of(shares: [Share]) -> Fraction {
+  var total = Fraction { numerator: Nat.zero(), denominator: Nat.from_u64(1) }
+  for share in shares { total = total.plus(share) }
+  total
 }
 
 // This is Knuth's method (TAOCP 4.5.1). With both sides in lowest terms, only a factor that their
 // denominators share can cancel, so it never needs the greatest common divisor of two long numbers.
-internal fn Fraction.plus(self, share: Share) -> Fraction {
+fn Fraction.plus(self, share: Share) -> Fraction {
   reducer = share.numerator.gcd(share.denominator)
   (top, bottom) = (share.numerator / reducer, share.denominator / reducer)
 

@@ -55,14 +55,14 @@ test "a share reads back as it was written" (share: Share) {
 
 // Adds over the product of the denominators, and only reduces at the end.
 fn expect_plain_total(shares: [Share]) {
-  var total = Fraction.zero(), top = Nat.zero(), bottom = Nat.from_u64(1)
+  var top = Nat.zero(), bottom = Nat.from_u64(1)
   for share in shares {
-    total = total.plus(share)
     (above, below) = (Nat.from_u64(u64(share.numerator)), Nat.from_u64(u64(share.denominator)))
     top = top.mul(below).add(above.mul(bottom))
     bottom = bottom.mul(below)
   }
 
+  total = Fraction.total_of(shares)
   expect "{total}" == in_lowest_terms(top, bottom)
   expect total.compare_with_one() == top.compare(bottom)
   gap = top.checked_sub(bottom) else bottom.checked_sub(top) else panic("one is the larger")

@@ -1,7 +1,7 @@
 import ./checks { list_checks }
 import ./rules {
   area_range, areas_add_up, count, date_range, each_item, includes, length, no_repeats, not_after,
-  not_before, registered_title, required,
+  not_before, registered_title, required, shares_add_up,
 }
 import ./tests/helpers { blank_characters }
 
@@ -147,6 +147,21 @@ test "the whole has to be an area in the same record as the list" {
   expect case_refusal<DividedCase>().ends_with("isn't an area in its record.")
 }
 
+data Held<T> { it: T }
+data HeldInLots<T> { it: T }
+
+Held<T: Checked> is Checked { it as [shares_add_up("Restate them.")] }
+HeldInLots<T: Checked> is Checked { it as [shares_add_up("Restate them.", field: "part")] }
+
+test "a rule that shares add up has to name a text in each item, or none if the items are texts" {
+  expect refusal<Held<List<Text?>?>>() == "accepted"
+  expect refusal<HeldInLots<List<Lot<Text?>?>>>() == "accepted"
+  expect refusal<Held<Text>>() == "Rule 1 on `it` is only for a list."
+  expect refusal<Held<List<F64>>>().ends_with("so each item has to be text.")
+  expect refusal<HeldInLots<List<Playing<Text>>>>().ends_with("which the list's items don't have.")
+  expect refusal<HeldInLots<List<Lot<Area>>>>().ends_with("names `part`, which isn't text.")
+}
+
 data Term<Start, End> { start: Start, end: End }
 data Misspelled { start: Date, end: Date }
 data Circular { end: Date }
@@ -240,6 +255,8 @@ fn accepted_rules<T: Checked>(value: T) -> Int {
     registered_title("w"),
     areas_add_up("w", "whole"),
     areas_add_up("w", "whole", "role"),
+    shares_add_up("w"),
+    shares_add_up("w", "role"),
     no_repeats("w"),
     no_repeats("w", "role"),
   ].list()
@@ -280,8 +297,8 @@ test "every rule that the build accepts is judged" {
   expect accepted_rules(7) == 1
   expect accepted_rules(Role.lessor) == 1
   expect accepted_rules(party) == 1
-  expect accepted_rules<List<Text>>(["x"]) == 6
-  expect accepted_rules<List<Playing<Text>>>([Playing { role: "1", understudies: [] }]) == 5
+  expect accepted_rules<List<Text>>(["x"]) == 7
+  expect accepted_rules<List<Playing<Text>>>([Playing { role: "1", understudies: [] }]) == 6
   expect accepted_rules<[Date]>([new_year]) == 6
   expect accepted_rules<[Area; 1]>([area]) == 5
   expect accepted_rules<List<List<Area>>>([[area]]) == 5
