@@ -5,7 +5,8 @@ import ./coverage { cover, is_finding_for }
 import ./judging { Check, Finding, Repeat, Unreadable, is_acceptable }
 import ./meaning {
   Place, applies, case_of, demands_at, demands_on, field_demands, field_path, item_demands, meets,
-  own_demands,
+  own_demands, has_every_area, total_size, has_unreadable_share, has_every_share, make_one,
+  shares_in, share_in, has_no_repeats, is_repeat, text_in, part_in,
 }
 import ./rules { Condition, Range, Rule }
 import ./shares { Fraction, Share }
@@ -119,8 +120,13 @@ fn measure(condition: Condition, value: Value, siblings: [Field]) -> Finding? {
 
 // Returns none if an item or its area was left out.
 fn add_areas(items: [Value], field: Str?) -> Total? {
+  claim items.size == 0 or (result is not none) == has_every_area(items, field)
+  claim if result is some(total) { total.true_size() == total_size(items, field) }
+
   var total = Total.zero()
-  for item in items {
+  for at, item in items {
+    invariant total.true_size() == total_size(items[..at], field)
+
     :area(area) = part_of(item, field) else return none
     total = total.plus(area)
   }
@@ -130,8 +136,22 @@ fn add_areas(items: [Value], field: Str?) -> Total? {
 
 // Returns none if no share is unreadable, but there are none or one was left out.
 fn measure_shares(items: [Value], field: Str?) -> Finding? {
+  claim match result {
+    some(:unreadable(_, _)) => has_unreadable_share(items, field)
+    some(:share_total(total)) =>
+      has_every_share(items, field) and total.is_one() == make_one(shares_in(items, field))
+    some(_) => false
+    none => not has_unreadable_share(items, field) and not has_every_share(items, field)
+  }
+
   var shares = List<Share>(), unreadable = List<Unreadable>()
   for position, item in items {
+    invariant shares == shares_in(items[..position], field)
+    invariant shares.size <= position
+    invariant (shares.size == position)
+      == every done in items[..position] { share_in(done, field) is not none }
+    invariant (unreadable.size > 0) == has_unreadable_share(items[..position], field)
+
     text = text_of(item, field) else continue
     match Share.read(text) {
       some(share) => shares.push(share)
@@ -147,15 +167,55 @@ fn measure_shares(items: [Value], field: Str?) -> Finding? {
 // Lists the texts that several items have, in order of first appearance.
 fn find_repeats(items: [Value], field: Str?) -> List<Repeat> {
   from items
+  claim result.is_empty() == has_no_repeats(items, field)
 
   var positions = Map<Str, List<Size>>()
   for at, item in items {
+    invariant every text, found in positions {
+      found.size > 0 and every i, position in found {
+        position < at
+          and text_in(items[position], field) == text
+          and (i == 0 or found[i - 1] < position)
+      }
+    }
+
+    invariant every done in 0..at {
+      if text_in(items[done], field) is some(text) {
+        positions.get(text) is some(found) and found.has(done)
+      }
+    }
+
     if text_of(item, field) is some(text) { positions.get_or_insert(text, []).push(at) }
+  }
+
+  prove every second in 0..items.size {
+    every first in 0..second {
+      if text_in(items[first], field) is some(text) and text_in(items[second], field) == text {
+        positions.get(text) is some(found) and found.size > 1
+      }
+    }
   }
 
   var repeats = List<Repeat>()
   for text, found in positions {
-    if found.size > 1 and is_given(:text(text)) { repeats.push(Repeat { text, positions: found }) }
+    invariant every done, its in positions {
+      if repeats.is_empty() and not _rest.has(done) and its.size > 1 {
+        visible_part(done).size == 0
+      }
+    }
+
+    invariant repeats.is_empty() or not has_no_repeats(items, field)
+
+    if found.size > 1 and is_given(:text(text)) {
+      prove is_repeat(items[found[0]], items[found[1]], field)
+      repeats.push(Repeat { text, positions: found })
+    }
+  }
+
+  prove every second in 0..items.size {
+    every first in 0..second {
+      if repeats.is_empty() { not is_repeat(items[first], items[second], field) }
+    }
   }
 
   repeats
@@ -164,6 +224,7 @@ fn find_repeats(items: [Value], field: Str?) -> List<Repeat> {
 // Returns none if the item or its text was left out.
 fn text_of(item: Value, field: Str?) -> Str? {
   from item
+  claim result == text_in(item, field)
 
   match part_of(item, field) {
     :text(text) => text
@@ -175,6 +236,7 @@ fn text_of(item: Value, field: Str?) -> Str? {
 // What a list's rule is about in one item: the field that it names, or else the item itself.
 fn part_of(item: Value, field: Str?) -> read Value {
   from item
+  claim identical(result, part_in(item, field))
 
   if item is :record(fields) and field is some(name) { value_named(fields, name) } else { item }
 }

@@ -37,9 +37,7 @@ internal spec fn meets(
     }
     (:shares_add_up(field), :list(items)) => not has_unreadable_share(items, field)
       and (not has_every_share(items, field) or make_one(shares_in(items, field)))
-    (:no_repeats(field), :list(items)) => every second in 0..items.size {
-      every first in 0..second { not is_repeat(items[first], items[second], field) }
-    }
+    (:no_repeats(field), :list(items)) => has_no_repeats(items, field)
 
     // Anything else is given, for `required`, or is left out, for the other rules.
     else => true
@@ -68,7 +66,7 @@ spec fn named(fields: [Field], name: Str) -> Value {
 }
 
 // What a list's rule is about in one of its items.
-spec fn part_in(item: Value, field: Str?) -> Value {
+internal spec fn part_in(item: Value, field: Str?) -> Value {
   match (item, field) {
     (:record(fields), some(name)) => named(fields, name)
     else => item
@@ -131,6 +129,12 @@ internal spec fn total_denominator(shares: [Share]) -> Int {
   total_denominator(shares[..shares.size - 1]) * last.denominator
 }
 
+internal spec fn has_no_repeats(items: [Value], field: Str?) -> Bool {
+  every second in 0..items.size {
+    every first in 0..second { not is_repeat(items[first], items[second], field) }
+  }
+}
+
 internal spec fn is_repeat(first: Value, second: Value, field: Str?) -> Bool {
   text = text_in(first, field) else return false
   text_in(second, field) == text and visible_part(text).size > 0
@@ -165,6 +169,8 @@ internal spec fn faults_in(record: Value, title_exists: fn(Str) -> Bool) -> [Dem
 }
 
 internal spec fn Demand.is_met(self, title_exists: fn(Str) -> Bool) -> Bool {
+  opaque
+
   meets(@value, @rule.condition, @siblings, title_exists)
 }
 

@@ -3,6 +3,7 @@
 import big { Nat }
 import unicode
 import ./division { divide }
+import ./meaning { make_one, total_denominator, total_numerator }
 
 type Term = Int where 1 <= it <= 999_999_999
 
@@ -27,15 +28,35 @@ internal type Fraction { numerator: Nat, denominator: Nat }
 
 internal spec fn Fraction.is_one(self) -> Bool { @numerator.value() == @denominator.value() }
 
+// Whether the fraction is the same number as `top` over `bottom`.
+spec fn Fraction.equals(self, top: Int, bottom: Int) -> Bool {
+  @denominator.value() > 0 and @numerator.value() * bottom == top * @denominator.value()
+}
+
 internal fn Fraction.total_of(shares: [Share]) -> Fraction {
+  claim result.equals(total_numerator(shares), total_denominator(shares))
+  claim result.is_one() == make_one(shares)
+
   var total = Fraction { numerator: Nat.zero(), denominator: Nat.from_u64(1) }
-  for share in shares { total = total.plus(share) }
+  for at, share in shares {
+    invariant total.equals(total_numerator(shares[..at]), total_denominator(shares[..at]))
+
+    total = total.plus(share)
+  }
+
   total
 }
 
 // This is Knuth's method (TAOCP 4.5.1). With both sides in lowest terms, only a factor that their
 // denominators share can cancel, so it never needs the greatest common divisor of two long numbers.
 fn Fraction.plus(self, share: Share) -> Fraction {
+  claim if @denominator.value() > 0 {
+    result.equals(
+      @numerator.value() * share.denominator + share.numerator * @denominator.value(),
+      @denominator.value() * share.denominator,
+    )
+  }
+
   reducer = share.numerator.gcd(share.denominator)
   (top, bottom) = (share.numerator / reducer, share.denominator / reducer)
 
@@ -43,7 +64,25 @@ fn Fraction.plus(self, share: Share) -> Fraction {
   unshared = over(@denominator, shared)
   sum = times(@numerator, bottom / shared).add(times(unshared, top))
   canceled = common_factor(sum, shared)
-  Fraction { numerator: over(sum, canceled), denominator: times(unshared, bottom / canceled) }
+  numerator = over(sum, canceled)
+
+  // The plain sum's terms are these ones, times the three factors that were taken out.
+  spec taken_out = reducer * shared * canceled
+  prove share.numerator == top * reducer and share.denominator == bottom * reducer
+  prove bottom == bottom / shared * shared
+  prove shared == shared / canceled * canceled
+  prove bottom == (bottom / shared * (shared / canceled)) * canceled
+  prove bottom == bottom / canceled * canceled
+  prove @denominator.value() == unshared.value() * shared
+  prove sum.value() == @numerator.value() * (bottom / shared) + unshared.value() * top
+  prove @numerator.value() * share.denominator + share.numerator * @denominator.value()
+    == sum.value() * shared * reducer
+  prove @numerator.value() * share.denominator + share.numerator * @denominator.value()
+    == numerator.value() * taken_out
+  prove @denominator.value() * share.denominator
+    == unshared.value() * (bottom / canceled) * taken_out
+
+  Fraction { numerator, denominator: times(unshared, bottom / canceled) }
 }
 
 // Returns -1, 0 or 1, as the fraction is under one, exactly one or over one.
@@ -61,6 +100,16 @@ Fraction is Shown {
   }
 }
 
-fn common_factor(long: Nat, short: Term) -> Term { Int(divide(long, u64(short)).1).gcd(short) }
+fn common_factor(long: Nat, short: Term) -> Term {
+  claim long.value() % result == 0 and short % result == 0
+
+  Int(divide(long, u64(short)).1).gcd(short)
+}
+
 fn times(long: Nat, short: Term) -> Nat { long.mul(Nat.from_u64(u64(short))) }
-fn over(long: Nat, factor: Term) -> Nat { divide(long, u64(factor)).0 }
+
+fn over(long: Nat, factor: Term) -> Nat {
+  claim if long.value() % factor == 0 { result.value() * factor == long.value() }
+
+  divide(long, u64(factor)).0
+}

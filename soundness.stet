@@ -49,6 +49,12 @@ internal proof fn sound_means_no_faults(record: Value, title_exists: fn(Str) -> 
   claim is_sound(record, title_exists) == faults_in(record, title_exists).is_empty()
 
   value_agrees(record, Place {}, title_exists)
+  met_means_none_unmet(demands_at(record, Place {}), title_exists)
+}
+
+proof fn met_means_none_unmet(demands: [Demand], title_exists: fn(Str) -> Bool) {
+  claim are_met(demands, title_exists)
+    == demands.filter(demand => not demand.is_met(title_exists)).is_empty()
 }
 
 proof fn own_agree(value: Value, place: Place, rules: [Rule], title_exists: fn(Str) -> Bool) {

@@ -22,12 +22,22 @@ internal fn Total.of(area: Area) -> Total {
 
 internal fn Total.zero() -> Total { Total { size: Nat.zero() } }
 
-internal fn Total.plus(self, area: Area) -> Total { Total { size: @size.add(Total.of(area).size) } }
+internal fn Total.plus(self, area: Area) -> Total {
+  claim result.true_size() == @true_size() + area.true_size()
 
-internal fn Total.exceeds(self, area: Area) -> Bool { @size.compare(Total.of(area).size) > 0 }
+  Total { size: @size.add(Total.of(area).size) }
+}
+
+internal fn Total.exceeds(self, area: Area) -> Bool {
+  claim result == (@true_size() > area.true_size())
+
+  @size.compare(Total.of(area).size) > 0
+}
 
 // How far the total is from `whole`, on either side.
 internal fn Total.distance_from(self, whole: Area) -> Total {
+  claim result.true_size() == (@true_size() - whole.true_size()).abs()
+
   Total { size: @size.to_integer().sub(Total.of(whole).size.to_integer()).magnitude }
 }
 
