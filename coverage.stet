@@ -2,7 +2,7 @@
 // it, so a reader needn't trust it.
 
 import ./judging { Check, Finding, is_acceptable }
-import ./meaning { Demand, meets }
+import ./meaning { Demand, has_every_area, meets, named, total_size }
 import ./rules { Condition }
 import ./values { Field, Value }
 
@@ -17,8 +17,8 @@ internal spec fn is_check_for(check: Check, demand: Demand) -> Bool {
     and is_finding_for(check.finding, demand.rule.condition, demand.value, demand.siblings)
 }
 
-// A title or an area is passed on as it was lodged. Any other finding just has to be acceptable
-// exactly when the value meets the rule.
+// A title or an area is passed on as it was lodged, and a total is exact. Any other finding just
+// has to be acceptable exactly when the value meets the rule.
 internal spec fn is_finding_for(
   finding: Finding,
   condition: Condition,
@@ -28,6 +28,12 @@ internal spec fn is_finding_for(
   match (condition, value) {
     (:registered_title, :text(number)) => finding is :title(asked) and asked == number
     (:area(range), :area(area)) => identical(finding, :area(area, range))
+    (:areas_add_up(name, field, tolerance), :list(items)) => finding
+        is :area_total(total, whole, allowed)
+      and has_every_area(items, field)
+      and total.true_size() == total_size(items, field)
+      and identical(named(siblings, name), :area(whole))
+      and identical(allowed, tolerance)
     else => finding is not :title(_)
       and is_acceptable(finding, Set()) == meets(value, condition, siblings, _ => false)
   }

@@ -2,7 +2,7 @@
 
 import time { Date }
 import ./area { Area, Unit }
-import ./meaning { is_close, notes_rounding }
+import ./meaning { is_close, notes_rounding, notes_total_rounding }
 import ./notice { Notice }
 import ./rules { Range }
 import ./shares { Fraction }
@@ -74,6 +74,13 @@ internal fn write_notice(checks: [Check], confirmed: Set<Text>, unit: Unit) -> N
     }
   }
 
+  // Nor is a total or a difference.
+  claim every at, requisition in result.requisitions {
+    if broken[at].finding is :area_total(total, whole, tolerance) {
+      notes_total_rounding(requisition.particulars, total.true_size(), whole, tolerance, unit)
+    }
+  }
+
   // Nobody is told that all is well when it isn't, or the other way round.
   claim result.is_empty() == every check in checks { is_acceptable(check.finding, confirmed) }
 
@@ -131,6 +138,9 @@ fn is_outside<T>(value: T, range: Range<T>, is_less: fn(T, T) -> Bool) -> Bool {
 // Says what was lodged at `path` and what the rule allows, with areas in `unit`.
 fn particulars(finding: Finding, path: Str, unit: Unit) -> Text? {
   claim if finding is :area(area, range) { notes_rounding(result, area, range, unit) }
+  claim if finding is :area_total(total, whole, tolerance) {
+    notes_total_rounding(result, total.true_size(), whole, tolerance, unit)
+  }
 
   match finding {
     :presence(_) => none

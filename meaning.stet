@@ -7,6 +7,7 @@ import ./area { Area, Unit }
 import ./notice { Notice }
 import ./rules { Condition, Range, Rule }
 import ./shares { Share }
+import ./totals { is_exact_total, total_rounding_note }
 import ./values { Field, Value }
 import ./visibility { visible_part }
 
@@ -60,7 +61,7 @@ spec fn date_named(fields: [Field], name: Str) -> Date? {
   date
 }
 
-spec fn named(fields: [Field], name: Str) -> Value {
+internal spec fn named(fields: [Field], name: Str) -> Value {
   at = fields.find_where(field => field.name == name) else return :absent
   fields[at].value
 }
@@ -193,6 +194,26 @@ internal spec fn notes_rounding(
   is_noted(text, lodged, unit)
     and is_noted(text, range.low else lodged, unit)
     and is_noted(text, range.high else lodged, unit)
+}
+
+// The particulars have the exact value of the total, the whole, the difference between them and any
+// tolerance, wherever `unit` can't show one exactly.
+internal spec fn notes_total_rounding(
+  particulars: Text?,
+  total: Int,
+  whole: Area,
+  tolerance: Area?,
+  unit: Unit,
+) -> Bool {
+  text = particulars else return false
+  is_total_noted(text, total, unit)
+    and is_total_noted(text, (total - whole.true_size()).abs(), unit)
+    and is_noted(text, whole, unit)
+    and is_noted(text, tolerance else whole, unit)
+}
+
+spec fn is_total_noted(text: [u8], size: Int, unit: Unit) -> Bool {
+  is_exact_total(size, unit) or text.contains(total_rounding_note(size))
 }
 
 spec fn is_noted(text: [u8], area: Area, unit: Unit) -> Bool {

@@ -7,7 +7,9 @@ import ./area
 import ./checks { list_checks }
 import ./coverage { broken_checks_cover_faults }
 import ./judging { confirm_titles, write_notice }
-import ./meaning { demands_on, faults_in, is_notice_of, notes_rounding }
+import ./meaning {
+  demands_on, faults_in, is_notice_of, named, notes_rounding, notes_total_rounding, total_size,
+}
 import ./notice
 import ./soundness { is_sound, sound_means_no_faults }
 import ./values
@@ -40,6 +42,18 @@ pub fn examine<E>(
     every at, fault in faults_in(Checked.as_value(instrument), title_exists) {
       if (fault.value, fault.rule.condition) is (:area(area), :area(range)) {
         notes_rounding(result.requisitions[at].particulars, area, range, unit)
+      }
+    }
+  }
+
+  // Nor is a total, or its difference from the whole.
+  claim if succeeds {
+    every at, fault in faults_in(Checked.as_value(instrument), title_exists) {
+      if (fault.value, fault.rule.condition)
+          is (:list(items), :areas_add_up(name, field, allowed)) {
+        particulars = result.requisitions[at].particulars
+        named(fault.siblings, name) is :area(whole)
+          and notes_total_rounding(particulars, total_size(items, field), whole, allowed, unit)
       }
     }
   }

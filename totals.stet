@@ -2,7 +2,7 @@
 // be, so its digits have no limit.
 
 import big { Nat }
-import ./area { Area, Unit, with_point, with_unit }
+import ./area { Area, Unit, defined_size, with_point, with_unit }
 import ./division { divide }
 
 // A square metre, as a size.
@@ -12,6 +12,25 @@ const square_metre: u64 = 10_000_000_000_000_000_000
 internal type Total { size: Nat }
 
 internal spec fn Total.true_size(self) -> Int { @size.value() }
+
+// Whether a size is a decimal of up to 23 places in `unit`. No decimal that ends has more.
+internal spec fn is_exact_total(size: Int, unit: Unit) -> Bool {
+  size * 100_000_000_000 % defined_size(unit) == 0
+}
+
+// A size in square metres, with every digit but the zeros that end its fraction.
+spec fn total_in_full(size: Int) -> [u8] {
+  ten_to_19 = 1_000_000_000_000 * 10_000_000
+  fraction = zero_padded(size % ten_to_19, 19).trim_end_chars("0")
+  decimal_with_commas(size / ten_to_19)
+    + (if fraction.size == 0 { [] } else { "." + fraction })
+    + " m²"
+}
+
+// What has to follow a total or a difference that's rounded.
+internal spec fn total_rounding_note(size: Int) -> [u8] {
+  " (rounded; exactly " + total_in_full(size) + ")"
+}
 
 internal fn Total.of(area: Area) -> Total {
   claim result.true_size() == area.true_size()
@@ -44,6 +63,10 @@ internal fn Total.distance_from(self, whole: Area) -> Total {
 // Shows the total in `unit`, as an Area is shown. It wasn't written in any one unit, so the exact
 // value beside a rounded one is in square metres.
 internal fn Total.text_in(self, unit: Unit) -> Text {
+  // A total that can't be shown exactly has its exact value beside it, and no other has a note.
+  claim is_exact_total(@true_size(), unit) or result.ends_with(total_rounding_note(@true_size()))
+  claim is_exact_total(@true_size(), unit) == not result.ends_with(")")
+
   // No decimal that ends has more than 23 places. These are the figure's digits to that many.
   (digits, left_over) = divide(@size.mul(Nat.from_u64(100_000_000_000)), unit.ten_millionths)
   if left_over == 0 {
@@ -56,9 +79,15 @@ internal fn Total.text_in(self, unit: Unit) -> Text {
 }
 
 fn Total.in_square_metres(self) -> Text {
+  claim result == total_in_full(@true_size())
+
   (metres, rest) = divide(@size, square_metre)
   whole = metres.decimal().with_commas()
   places = "{rest}".pad_start(19, '0')
+  prove metres.value() == @true_size() / square_metre and rest == @true_size() % square_metre
+  prove whole == decimal_with_commas(metres.value())
+  prove places == zero_padded(rest, 19)
+
   fraction = places.trim_end_chars("0")
   if fraction.is_empty() { "{whole} m²" } else { "{whole}.{fraction} m²" }
 }
