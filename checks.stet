@@ -147,7 +147,6 @@ fn measure_shares(items: [Value], field: Str?) -> Finding? {
   var shares = List<Share>(), unreadable = List<Unreadable>()
   for position, item in items {
     invariant shares == shares_in(items[..position], field)
-    invariant shares.size <= position
     invariant (shares.size == position)
       == every done in items[..position] { share_in(done, field) is not none }
     invariant (unreadable.size > 0) == has_unreadable_share(items[..position], field)

@@ -170,7 +170,7 @@ internal spec fn faults_in(record: Value, title_exists: fn(Str) -> Bool) -> [Dem
 }
 
 internal spec fn Demand.is_met(self, title_exists: fn(Str) -> Bool) -> Bool {
-  opaque
+  opaque  // Proofs about a list of demands stall if they look into every kind of rule.
 
   meets(@value, @rule.condition, @siblings, title_exists)
 }

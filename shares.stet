@@ -66,17 +66,14 @@ fn Fraction.plus(self, share: Share) -> Fraction {
   canceled = common_factor(sum, shared)
   numerator = over(sum, canceled)
 
-  // The plain sum's terms are these ones, times the three factors that were taken out.
-  spec taken_out = reducer * shared * canceled
-  prove share.numerator == top * reducer and share.denominator == bottom * reducer
-  prove bottom == bottom / shared * shared
+  // Each division is exact, since `canceled` divides `shared`, which divides both denominators.
   prove shared == shared / canceled * canceled
   prove bottom == (bottom / shared * (shared / canceled)) * canceled
   prove bottom == bottom / canceled * canceled
   prove @denominator.value() == unshared.value() * shared
-  prove sum.value() == @numerator.value() * (bottom / shared) + unshared.value() * top
-  prove @numerator.value() * share.denominator + share.numerator * @denominator.value()
-    == sum.value() * shared * reducer
+
+  // So the plain sum's terms are these ones, times the three factors that were taken out.
+  spec taken_out = reducer * shared * canceled
   prove @numerator.value() * share.denominator + share.numerator * @denominator.value()
     == numerator.value() * taken_out
   prove @denominator.value() * share.denominator
@@ -131,11 +128,5 @@ proof fn pieces_are_in_proportion(shares: [Share], pieces: Int) {
   require every share in shares { pieces % share.denominator == 0 }
   claim pieces_taken(shares, pieces) * total_denominator(shares) == total_numerator(shares) * pieces
 
-  if shares.last() is some(last) {
-    others = shares[..shares.size - 1]
-    pieces_are_in_proportion(others, pieces)
-    prove pieces == pieces / last.denominator * last.denominator
-    prove pieces_taken(shares, pieces)
-      == pieces_taken(others, pieces) + pieces / last.denominator * last.numerator
-  }
+  if shares.size > 0 { pieces_are_in_proportion(shares[..shares.size - 1], pieces) }
 }

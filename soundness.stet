@@ -52,6 +52,7 @@ internal proof fn sound_means_no_faults(record: Value, title_exists: fn(Str) -> 
   met_means_none_unmet(demands_at(record, Place {}), title_exists)
 }
 
+// The prover can find this step by itself, but only by a long search.
 proof fn met_means_none_unmet(demands: [Demand], title_exists: fn(Str) -> Bool) {
   claim are_met(demands, title_exists)
     == demands.filter(demand => not demand.is_met(title_exists)).is_empty()
