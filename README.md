@@ -55,11 +55,49 @@ Each rule takes its wording first. A range includes its limits, and either one m
 | `not_before(wording, field)`, `not_after(wording, field)` | a `time.Date` | It isn't before, or after, another date in the same record. |
 | `area_range(wording, at_least, at_most)` | an `Area` | It's in that range, whatever the units. |
 | `registered_title(wording)` | text | Your lookup says that the title exists. |
+| `areas_add_up(wording, whole, field, tolerance)` | a list | Its items' areas total the `whole`, another `Area` in the same record, give or take any `tolerance`. |
+| `shares_add_up(wording, field)` | a list | Its items' shares, which are text, total exactly one. |
+| `no_repeats(wording, field)` | a list | No two of its items have the same text. |
 | `each_item(rule)` | a list | Every item meets the rule. |
 
 A rule that doesn't fit its field, such as `length` on a date, stops your build at that field. Don't write these rules as a type's `where`, since a faulty instrument then couldn't be held in order to be examined.
 
 Records, variants, optionals and lists can nest freely, and a variant's case that holds one value can have rules too. A Map or a Set can't be checked, so leave such a field out with `skip`. Time and memory grow with the square of the depth of nesting, which matters from a few thousand levels. JSON stops at 100 by default.
+
+## Parts and wholes
+`areas_add_up`, `shares_add_up` and `no_repeats` each name a `field` of the list's items, or none if the items are themselves the values. A missing field, or one of the wrong kind, stops your build. A broken rule gives one requisition, at the list's path.
+
+```stet
+data Lot { title: Text, area: Area }
+data Plan { whole: Area, lots: List<Lot>, shares: List<Text> }
+
+Plan is Checked {
+  may read
+
+  lots as [
+    rules.no_repeats("List each title once.", field: "title"),
+    rules.areas_add_up("Account for all the land.", whole: "whole", field: "area", tolerance: "1 m²"),
+  ]
+
+  shares as [rules.shares_add_up("The shares must total one.")]
+}
+```
+```
+1. lots: List each title once.
+   Repeated: "WK1" at lots[1].title, lots[2].title.
+2. lots: Account for all the land.
+   Total: 2.9 ha. Whole: 3 ha. Short by: 0.1 ha. Tolerance: 0.0001 ha.
+3. shares: The shares must total one.
+   Total: 7/6. Over by: 1/6.
+```
+
+- **Areas** may be in any units, and their total may be larger or finer than an `Area` can be. With no tolerance, any difference breaks the rule. A rounded total or difference has its exact value beside it, in square metres.
+- **A share** is `1`, or a fraction such as `2/3` of two whole numbers from 1 to 999999999, with spaces allowed at its ends and around the slash. Any other text, even blank, breaks the rule. Then there's no total, and each such share has a sentence: `Unreadable: "one half" at owners[2].share.`
+- **A repeat** is the same text, exactly as it was lodged. Blank and left-out texts never count.
+
+An empty or left-out list breaks none of these rules. No total is judged if the whole, or any item's area or share, is left out, so declare `required` on those too. An unreadable share still breaks its rule then. A part that breaks some other rule still counts.
+
+A list of 100,000 lots, titles or equal shares takes under a second. Shares with many different denominators take time that grows with the square of their number: 10,000 of nine digits take 0.6 s, and 100,000 take 40 s.
 
 ## Areas
 An `Area` is written as `"2.5 ha"`, `"1 acre"` or `"4,046.8564224 m²"`, in a literal, in JSON or for `Area.read(text)`. It holds 15 digits before the point and 12 after, and more are refused, never rounded. `area.text_in(unit)` converts it, and gives every digit if the decimal ends. If it doesn't, it gives four places with the exact value beside them.
@@ -71,6 +109,9 @@ An `Area` is written as `"2.5 ha"`, `"1 acre"` or `"4,046.8564224 m²"`, in a li
 - A title passes exactly when the lookup says that it exists, spelled as it was lodged.
 - Areas are compared exactly, with an acre of 4,046.8564224 m².
 - If a requisition's lodged area or limit can't be shown exactly in the notice's unit, the requisition has that area in full, in the unit that it was written in. `text_in` ends with that note exactly when the area can't be shown exactly.
+- Totals are exact. Areas that total their whole, give or take any tolerance, always pass, and no others do. Shares that can all be read pass exactly when they total one. Neither is judged on an empty list, or with a value left out.
+- `no_repeats` is broken exactly when two items have the same text, and it isn't blank.
+- If a total of areas or its difference from the whole can't be shown exactly in the notice's unit, the requisition has it in full, in square metres. It has such a whole or tolerance in full too.
 
 These are proved too:
 - Requisitions are numbered from one with no gaps, and a notice's text has each one whole, once and in order.
@@ -82,7 +123,9 @@ These are proved too:
 - Which characters are invisible, and so whether a text is blank and how long it is. The tests try each one in Unicode's tables.
 - Lookups that use a port or can fail, and that each title is asked about only once.
 - Reading an area from text, and that the figure in a requisition or from `text_in` is the converted number, in the unit that was asked for. Printed areas are compared with unlimited integers.
-- The rest of a requisition's particulars, such as what was lodged and how a title is quoted.
+- Reading a share from text, and so which shares are unreadable.
+- The figures that are printed for a total and a difference, apart from the exact value beside a rounded one, and that a fraction is in lowest terms. These are compared with unlimited integers too.
+- The rest of a requisition's particulars, such as what was lodged, how a title is quoted, whether a total is called over or short, and which repeats and unreadable shares are listed, and where.
 - Refusing a rule that doesn't fit its field. The proofs are about calls that return, and `examine` may panic if such a rule ever got past the build.
 
 The compiler checks that a lookup changes nothing, though it may log or print. If a host answers a port of yours, the compiler trusts its operation's `readonly`.
