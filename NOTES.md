@@ -1,8 +1,10 @@
 # Notes
 
 ## Open questions about the spec
-- **Are leading zeros plain digits in a share?** They are here, as in an area, so `01/02` is a half.
-  A share with no slash has to be just `1`, so `01` is unreadable, as `2` is.
+- **Should the exact value beside a rounded figure keep all its places?** It does here, even when
+  it's in the notice's unit, as in `2.8834 ha (rounded; exactly 2.88338520096 ha)`. The ticket gives
+  every area in that unit the set number of places, but cutting this one, or leaving it out, would
+  round silently, against rules 5 and 8.
 
 ## Rules that must always hold
 1. Every broken rule gives exactly one requisition, under its field's path and in the rule's own
@@ -15,6 +17,12 @@
 7. Totals are exact: parts that make up the whole always pass, and a shortfall or excess beyond the
    tolerance never does, however small.
 8. No total or difference is rounded silently.
+9. The number of places never changes which rules are broken, or a requisition's number, path or
+   wording.
+10. A number of places is from 0 to 12. Any other is refused, and never quietly replaced.
+11. With a number of places, each area's figure has exactly that many. It's the nearest such figure
+    to the exact area, and a half goes up.
+12. With no number of places, a figure has every digit if its decimal ends, and four places if not.
 
 ## Other rules that a user would notice
 - A path counts a list's items from one, so `parties[2]` is the second party.
@@ -32,8 +40,13 @@
   value with no name. Several values with no names are numbered, as a list's are.
 - A comma in an area has to separate thousands, so "1,5 ha" is refused. Any kind of space may go
   before its unit, but none inside its number.
+- Only a figure that's shown as a bare `1` takes "acre", even if it was rounded to that.
+- Each figure is rounded by itself, so a printed total, whole and difference may not agree in their
+  last place, and an area may look equal to the limit that it's past. The exact values tell them apart.
 - Any kind of space may go at a share's ends and around its slash, as in an area. An invisible
   character makes it unreadable.
+- A share's numbers may have leading zeros, so `01/02` is a half. A share with no slash has to be
+  just `1`, so `01` is unreadable, as `2` is.
 - A share may be more than one, as `3/2` is. It's readable, and counts toward the total.
 - If a list's item is left out, so is its area, share or text. It keeps its number in a path.
 - On a list of lists, `each_item` judges each inner list by itself. Each one's areas are compared
