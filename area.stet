@@ -24,6 +24,13 @@ table unit_named(name: Str) -> Unit? {
   else                            => none
 }
 
+// How many decimal places a figure is shown to. Callers can't name this type, since `Places.of(13)`
+// is none, and passing that on would quietly ask for no set number.
+internal type Places = Int where 0 <= it <= max_places
+
+// For a figure whose digits never end, when no number is set.
+internal const default_places = 4
+
 // With 15 digits before the point and 12 after it, an area's size fits a U128 in every unit.
 type Whole = u64 where it < 1_000_000_000_000_000
 type Trillionths = u64 where it < trillion
@@ -48,9 +55,23 @@ internal spec fn Area.true_size(self) -> Int {
   (@whole * 1_000_000_000_000 + @trillionths) * defined_size(@unit)
 }
 
-// Whether the area is a decimal of up to 23 places in `unit`. No decimal that ends has more.
-internal spec fn Area.is_exact_in(self, unit: Unit) -> Bool {
-  @true_size() * 100_000_000_000 % defined_size(unit) == 0
+// Whether a size can be shown exactly in `unit`, to that many places. With no number, that's to 23,
+// since no decimal that ends has more.
+internal spec fn is_exact(size: Int, unit: Unit, places: Places?) -> Bool {
+  match places {
+    some(count) => size % last_place(unit, count) == 0
+    none => size * 100_000_000_000 % defined_size(unit) == 0
+  }
+}
+
+// The size of 1 in a figure's last place.
+internal spec fn last_place(unit: Unit, places: Places) -> Int {
+  defined_size(unit) * pow10(12 - places)
+}
+
+// Whether `count` steps is off by at most half a step, and only by that much if it's over.
+internal spec fn is_nearest(count: Int, step: Int, size: Int) -> Bool {
+  -step < 2 * (count * step - size) <= step
 }
 
 // The area in its own unit, with every digit but the zeros that end its fraction.
@@ -84,42 +105,60 @@ pub fn Area.is_smaller_than(self, other: Area) -> Bool uses nothing {
   @size().less(other.size())
 }
 
-// An area as a number of some unit.
-type Figure = exact(trillionths: U128, next_11_digits: u64) | rounded(ten_thousandths: U128)
+// An area as a number of some unit. A figure with set places is a count of its last one.
+type Figure = exact(trillionths: U128, next_11_digits: u64) | filled(U128) | rounded(U128)
 
-fn Area.figure_in(self, unit: Unit) -> Figure {
+fn Area.figure_in(self, unit: Unit, places: Places?) -> Figure {
   spec unit_size = defined_size(unit) * 1_000_000_000_000
   spec ten_to_23 = 1_000_000_000_000 * 100_000_000_000
+  spec step = last_place(unit, places else 4)
 
-  // An exact figure is the same area.
+  // An exact figure is the same area, and so is one that's filled out with zeros.
   claim if result is :exact(trillionths, rest) {
-    rest < 100_000_000_000
+    places is none
+      and rest < 100_000_000_000
       and (trillionths.value() * 100_000_000_000 + rest) * unit_size == @true_size() * ten_to_23
   }
 
-  // A rounded one is off by at most half of its last place.
-  claim if result is :rounded(count) {
-    -unit_size < 2 * (count.value() * unit_size - @true_size() * 10_000) <= unit_size
-  }
+  claim if result is :filled(count) { places is not none and count.value() * step == @true_size() }
 
-  // Nothing is rounded that 23 places can show. No decimal that ends has more.
-  claim (result is :exact(_, _)) == (@true_size() * ten_to_23 % unit_size == 0)
-  claim if unit != :acres or @unit == :acres { result is :exact(_, _) }
+  // A rounded one is the nearest, and a half goes up.
+  claim if result is :rounded(count) { is_nearest(count.value(), step, @true_size()) }
+
+  // Nothing is rounded that can be shown exactly.
+  claim (result is :rounded(_)) == not is_exact(@true_size(), unit, places)
+  claim if places is none and (unit != :acres or @unit == :acres) { result is :exact(_, _) }
   claim never panics
 
-  // This is long division, in two steps so that neither overflows.
-  (trillionths, remainder) = divide(@size(), unit.ten_millionths)
-  (rest, left_over) = divide(u128.mul_wide(remainder, 100_000_000_000), unit.ten_millionths)
-  prove @true_size() * ten_to_23 % unit_size == left_over * 1_000_000_000_000 by {
-    prove @true_size() * ten_to_23
-      == (trillionths.value() * 100_000_000_000 + rest.value()) * unit_size
-        + left_over * 1_000_000_000_000
+  size = @size()
+  if places is none {
+    // This is long division, in two steps so that neither overflows.
+    (trillionths, remainder) = divide(size, unit.ten_millionths)
+    (rest, left_over) = divide(u128.mul_wide(remainder, 100_000_000_000), unit.ten_millionths)
+    prove @true_size() * ten_to_23 % unit_size == left_over * 1_000_000_000_000 by {
+      prove @true_size() * ten_to_23
+        == (trillionths.value() * 100_000_000_000 + rest.value()) * unit_size
+          + left_over * 1_000_000_000_000
+    }
+
+    if left_over == 0 { return :exact(trillionths, rest.low) }
   }
 
-  if left_over == 0 { return :exact(trillionths, rest.low) }
+  last = last_place_size(unit, places else default_places)
+  (count, dropped) = size.divmod(last) else panic("the divisor isn't 0")
+  if dropped == u128.zero { return :filled(count) }
 
-  half_up = trillionths.checked_add(U128 { low: 50_000_000 }) else panic("it's under 10^31")
-  :rounded(divide(half_up, 100_000_000).0)
+  twice = dropped.checked_add(dropped) else panic("it's under 10^24")
+  if twice.less(last) { return :rounded(count) }
+  :rounded(count.checked_add(U128 { low: 1 }) else panic("it's under 10^32"))
+}
+
+// The size of 1 in a figure's last place, in 10^-19 m².
+internal fn last_place_size(unit: Unit, places: Places) -> U128 {
+  claim result.value() == last_place(unit, places)
+  claim never panics
+
+  u128.mul_wide(unit.ten_millionths, u64(Int(10).pow(max_places - places)))
 }
 
 fn divide(number: U128, by: u64) -> (U128, u64) {
@@ -132,25 +171,34 @@ fn divide(number: U128, by: u64) -> (U128, u64) {
 
 // Shows the area in `unit`, with every digit, as in "0.40468564224 ha". If the digits never end, it
 // gives four places and then the area as it was written: "2.4711 acres (rounded; exactly 1 ha)".
-pub fn Area.text_in(self, unit: Unit) -> Text uses nothing {
+//
+// With `places`, the figure has exactly that many, and is filled out with zeros or else rounded in
+// the same way, with a half going up. A literal outside 0 to 12 stops the build, and any other
+// number outside that range panics.
+pub fn Area.text_in(self, unit: Unit, places: Places? = none) -> Text uses nothing {
   // An area that can't be shown exactly has its exact value beside it, and no other has a note.
-  claim @is_exact_in(unit) or result.ends_with(@rounding_note())
-  claim @is_exact_in(unit) == not result.ends_with(")")
+  claim is_exact(@true_size(), unit, places) or result.ends_with(@rounding_note())
+  claim is_exact(@true_size(), unit, places) == not result.ends_with(")")
 
-  match @figure_in(unit) {
+  shown = places else default_places
+  match @figure_in(unit, places) {
     :exact(trillionths, rest) => {
       number = with_point("{trillionths}", max_places) + rest.zero_pad(11)
       with_unit(number.without_trailing_zeros().with_commas(), unit)
     }
-    :rounded(count) => {
-      number = with_point("{count}", 4).with_commas()
-      "{with_unit(number, unit)} (rounded; exactly {self})"
-    }
+    :filled(count) => with_places("{count}", shown, unit)
+    :rounded(count) => "{with_places("{count}", shown, unit)} (rounded; exactly {self})"
   }
 }
 
-// Puts a decimal point before the last `places` digits.
+// Shows a figure whose last `places` digits come after its point.
+internal fn with_places(digits: Str, places: Places, unit: Unit) -> Text {
+  with_unit(with_point(digits, places).with_commas(), unit)
+}
+
+// Puts a decimal point before the last `places` digits, if there are any.
 internal fn with_point(digits: Str, places: Size) -> Text {
+  if places == 0 { return digits }
   padded = digits.pad_start(places + 1, '0')
   "{padded[..padded.size - places]}.{padded[padded.size - places..]}"
 }

@@ -1,4 +1,4 @@
-import ./tests/helpers { printed_size }
+import ./tests/helpers { expect_to_places, printed_size }
 
 fn reprinted(text: Str) -> Text {
   if Area.read(text) is some(area) { "{area}" } else { "refused" }
@@ -90,6 +90,67 @@ test "a printed area is exact, or is close and has the exact one beside it" (
   } else {
     expect printed_size(figure) == size
   }
+}
+
+fn to_places(area: Area, unit: Unit, places: Places) -> Text { area.text_in(unit, places) }
+
+test to_places {
+  "1 acre", :hectares, 12                 => "0.404685642240 ha"
+  "0 ha", :square_metres, 3               => "0.000 m²"
+  "0 ha", :acres, 0                       => "0 acres"
+  "123.45678 ha", :square_metres, 2       => "1,234,567.80 m²"
+  "100 ha", :square_metres, 0             => "1,000,000 m²"
+  "0.000000000001 ha", :hectares, 12      => "0.000000000001 ha"
+  "1 acre", :hectares, 4                  => "0.4047 ha (rounded; exactly 1 acre)"
+  "2.88338520096 ha", :hectares, 4        => "2.8834 ha (rounded; exactly 2.88338520096 ha)"
+  "1 ha", :acres, 12                      => "2.471053814672 acres (rounded; exactly 1 ha)"
+  "999.995 m²", :square_metres, 2         => "1,000.00 m² (rounded; exactly 999.995 m²)"
+  "0.1 m²", :hectares, 4                  => "0.0000 ha (rounded; exactly 0.1 m²)"
+  "10,000.000000000001 m²", :hectares, 12 =>
+    "1.000000000000 ha (rounded; exactly 10,000.000000000001 m²)"
+}
+
+fn figure(area: Area, unit: Unit, places: Places) -> Text {
+  area.text_in(unit, places).cut_text(" (rounded; exactly ").0
+}
+
+test "a half goes up, and anything less goes down" {
+  expect figure("0.5 m²", :square_metres, 0) == "1 m²"
+  expect figure("2.5 m²", :square_metres, 0) == "3 m²"
+  expect figure("2.499999999999 m²", :square_metres, 0) == "2 m²"
+  expect figure("0.000000005 m²", :hectares, 12) == "0.000000000001 ha"
+  expect figure("0.000000004999 m²", :hectares, 12) == "0.000000000000 ha"
+  expect figure("2,023.4282112 m²", :acres, 0) == "1 acre"
+
+  // To four places this is 0.5000 acres, so rounding twice would take it up.
+  expect figure("2,023.428211199999 m²", :acres, 0) == "0 acres"
+}
+
+test "only a figure that's shown as a bare 1 takes the singular" {
+  expect to_places("1 acre", :acres, 0) == "1 acre"
+  expect to_places("1 acre", :acres, 1) == "1.0 acres"
+  expect to_places("0.1 acres", :acres, 1) == "0.1 acres"
+  expect to_places("1.2 acres", :acres, 0) == "1 acre (rounded; exactly 1.2 acres)"
+}
+
+test "the largest area converts to any number of places" {
+  largest: Area = "999999999999999.999999999999 ha"
+  expect to_places(largest, :square_metres, 12) == "9,999,999,999,999,999,999.999999990000 m²"
+  expect figure(largest, :hectares, 0) == "1,000,000,000,000,000 ha"
+
+  unit = each(Unit.all)
+  places = each(0..13)
+  expect_to_places(largest.text_in(unit, places), printed_size("{largest}"), unit, places)
+}
+
+test "an area has just the places that were set, and the exact one beside it if it's rounded" (
+  area: Area,
+  unit: Unit,
+  places: Places,
+) {
+  text = area.text_in(unit, places)
+  expect_to_places(text, printed_size("{area}"), unit, places)
+  expect not text.contains("(") or text.ends_with(" (rounded; exactly {area})")
 }
 
 type Digit = Int where 0 <= it <= 9

@@ -3,7 +3,7 @@
 
 import time { Date }
 import unicode
-import ./area { Area, Unit }
+import ./area { Area, Unit, is_exact }
 import ./notice { Notice }
 import ./rules { Condition, Range, Rule }
 import ./shares { Share }
@@ -217,7 +217,7 @@ spec fn is_total_noted(text: [u8], size: Int, unit: Unit) -> Bool {
 }
 
 spec fn is_noted(text: [u8], area: Area, unit: Unit) -> Bool {
-  area.is_exact_in(unit) or text.contains(area.rounding_note())
+  is_exact(area.true_size(), unit, none) or text.contains(area.rounding_note())
 }
 
 // Where a value is: `depth` lists down, in a field that declares `rules`.

@@ -43,6 +43,13 @@ refuses "\"1,5 ha\" isn't an area" <<'END'
 fn main() { _ = rules.area_range("Resurvey.", at_least: "1,5 ha") }
 END
 
+for places in 13 -1; do
+  refuses 'clause of `Places`' <<END
+const acre: Area = "1 acre"
+fn main() { _ = acre.text_in(:hectares, places: $places) }
+END
+done
+
 # The lookup may check, but never change anything.
 refuses 'readonly' <<'END'
 import io
