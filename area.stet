@@ -42,7 +42,7 @@ pub type Area { whole: Whole, trillionths: Trillionths, pub readonly unit: Unit 
 Area is Equal
 
 // The definitions of the units, in 10^-7 m². Claims use these and not the table that the code uses.
-internal spec fn defined_size(unit: Unit) -> Int {
+spec fn defined_size(unit: Unit) -> Int {
   match unit {
     :square_metres => 10_000_000
     :hectares => 10_000 * 10_000_000

@@ -7,7 +7,7 @@ import ./area { Area, Unit, is_exact }
 import ./notice { Notice }
 import ./rules { Condition, Range, Rule }
 import ./shares { Share }
-import ./totals { is_exact_total, total_rounding_note }
+import ./totals { total_rounding_note }
 import ./values { Field, Value }
 import ./visibility { visible_part }
 
@@ -213,7 +213,7 @@ internal spec fn notes_total_rounding(
 }
 
 spec fn is_total_noted(text: [u8], size: Int, unit: Unit) -> Bool {
-  is_exact_total(size, unit) or text.contains(total_rounding_note(size))
+  is_exact(size, unit, none) or text.contains(total_rounding_note(size))
 }
 
 spec fn is_noted(text: [u8], area: Area, unit: Unit) -> Bool {

@@ -2,7 +2,11 @@
 // be, so its digits have no limit.
 
 import big { Nat }
-import ./area { Area, Unit, defined_size, with_point, with_unit }
+import u128 { U128 }
+import ./area {
+  Area, Places, Unit, default_places, is_exact, is_nearest, last_place, last_place_size,
+  with_places, with_point, with_unit,
+}
 import ./division { divide }
 
 // A square metre, as a size.
@@ -12,11 +16,6 @@ const square_metre: u64 = 10_000_000_000_000_000_000
 internal type Total { size: Nat }
 
 internal spec fn Total.true_size(self) -> Int { @size.value() }
-
-// Whether a size is a decimal of up to 23 places in `unit`. No decimal that ends has more.
-internal spec fn is_exact_total(size: Int, unit: Unit) -> Bool {
-  size * 100_000_000_000 % defined_size(unit) == 0
-}
 
 // A size in square metres, with every digit but the zeros that end its fraction.
 spec fn total_in_full(size: Int) -> [u8] {
@@ -35,9 +34,10 @@ internal spec fn total_rounding_note(size: Int) -> [u8] {
 internal fn Total.of(area: Area) -> Total {
   claim result.true_size() == area.true_size()
 
-  size = area.size()
-  Total { size: Nat.from_limbs([size.low, size.high]) }
+  Total { size: widened(area.size()) }
 }
+
+fn widened(size: U128) -> Nat { Nat.from_limbs([size.low, size.high]) }
 
 internal fn Total.zero() -> Total { Total { size: Nat.zero() } }
 
@@ -62,20 +62,36 @@ internal fn Total.distance_from(self, whole: Area) -> Total {
 
 // Shows the total in `unit`, as an Area is shown. It wasn't written in any one unit, so the exact
 // value beside a rounded one is in square metres.
-internal fn Total.text_in(self, unit: Unit) -> Text {
+internal fn Total.text_in(self, unit: Unit, places: Places? = none) -> Text {
   // A total that can't be shown exactly has its exact value beside it, and no other has a note.
-  claim is_exact_total(@true_size(), unit) or result.ends_with(total_rounding_note(@true_size()))
-  claim is_exact_total(@true_size(), unit) == not result.ends_with(")")
+  claim is_exact(@true_size(), unit, places) or result.ends_with(total_rounding_note(@true_size()))
+  claim is_exact(@true_size(), unit, places) == not result.ends_with(")")
 
-  // No decimal that ends has more than 23 places. These are the figure's digits to that many.
-  (digits, left_over) = divide(@size.mul(Nat.from_u64(100_000_000_000)), unit.ten_millionths)
-  if left_over == 0 {
-    return with_unit(with_point(digits.decimal(), 23).without_trailing_zeros().with_commas(), unit)
+  if places is none {
+    // No decimal that ends has more than 23 places. These are the figure's digits to that many.
+    (digits, left_over) = divide(@size.mul(Nat.from_u64(100_000_000_000)), unit.ten_millionths)
+    if left_over == 0 {
+      number = with_point(digits.decimal(), 23)
+      return with_unit(number.without_trailing_zeros().with_commas(), unit)
+    }
   }
 
-  half_up = digits.add(Nat.from_u64(5_000_000_000_000_000_000))
-  number = with_point(divide(half_up, 10_000_000_000_000_000_000).0.decimal(), 4).with_commas()
-  "{with_unit(number, unit)} (rounded; exactly {@in_square_metres()})"
+  shown = places else default_places
+  (count, is_rounded) = @nearest(unit, shown)
+  figure = with_places(count.decimal(), shown, unit)
+  if is_rounded { "{figure} (rounded; exactly {@in_square_metres()})" } else { figure }
+}
+
+// Returns the nearest figure, as a count of its last place, and whether that's rounded.
+fn Total.nearest(self, unit: Unit, places: Places) -> (Nat, Bool) {
+  claim is_nearest(result.0.value(), last_place(unit, places), @true_size())
+  claim result.1 == not is_exact(@true_size(), unit, places)
+
+  last = widened(last_place_size(unit, places))
+  found = @size.div_rem(last) else panic("the divisor isn't 0")
+  goes_up = found.remainder.add(found.remainder).compare(last) >= 0
+  count = if goes_up { found.quotient.add(Nat.from_u64(1)) } else { found.quotient }
+  (count, not found.remainder.is_zero())
 }
 
 fn Total.in_square_metres(self) -> Text {

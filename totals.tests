@@ -1,4 +1,4 @@
-import ./tests/helpers { printed_size }
+import ./tests/helpers { expect_to_places, printed_size }
 
 fn total_of(areas: [Area]) -> Total {
   var total = Total.zero()
@@ -28,11 +28,45 @@ test "a total can be past 128 bits" {
   largest: Area = "999999999999999.999999999999 ha"
   expect total_of(List.filled(1_000, largest)).text_in(:square_metres)
     == "9,999,999,999,999,999,999,999.99999 m²"
+  expect total_of(List.filled(1_000, largest)).text_in(:square_metres, 12)
+    == "9,999,999,999,999,999,999,999.999990000000 m²"
 }
 
-test "a total of one area has the figure that the area has" (area: Area, unit: Unit) {
-  expect Total.of(area).text_in(unit).cut_text("; exactly").0
-    == area.text_in(unit).cut_text("; exactly").0
+test "a total of one area has the figure that the area has" (
+  area: Area,
+  unit: Unit,
+  places: Places,
+) {
+  setting: Places? = each(none, some(places))
+  expect Total.of(area).text_in(unit, setting).cut_text("; exactly").0
+    == area.text_in(unit, setting).cut_text("; exactly").0
+}
+
+fn to_places(first: Area, second: Area, unit: Unit, places: Places) -> Text {
+  total_of([first, second]).text_in(unit, places)
+}
+
+test to_places {
+  "1.5 ha", "14,000 m²", :hectares, 4            => "2.9000 ha"
+  "0 ha", "0 acres", :square_metres, 3           => "0.000 m²"
+  "0.5 acres", "2023.4282112 m²", :acres, 0      => "1 acre"
+  "0.5 acres", "2023.4282112 m²", :acres, 2      => "1.00 acres"
+  "1 ha", "1 acre", :hectares, 4                 => "1.4047 ha (rounded; exactly 14,046.8564224 m²)"
+  "2 m²", "0.5 m²", :square_metres, 0            => "3 m² (rounded; exactly 2.5 m²)"
+  "2 m²", "0.499999999999 m²", :square_metres, 0 => "2 m² (rounded; exactly 2.499999999999 m²)"
+  "999 m²", "0.95 m²", :square_metres, 1         => "1,000.0 m² (rounded; exactly 999.95 m²)"
+}
+
+test "a total has just the places that were set, and the exact one beside it if it's rounded" (
+  parts: List<Area>,
+  unit: Unit,
+  places: Places,
+) {
+  var sum = Nat.zero()
+  for part in parts { sum = sum.add(printed_size("{part}")) }
+  text = total_of(parts).text_in(unit, places)
+  expect_to_places(text, sum, unit, places)
+  expect not text.contains("(") or text.ends_with(" m²)")
 }
 
 test "a printed difference is exact, or is close and has the exact one beside it" (
