@@ -1,7 +1,7 @@
 // Decides which rules are broken, and writes a requisition for each.
 
 import time { Date }
-import ./area { Area, Unit }
+import ./area { Area, Places, Unit }
 import ./meaning { is_close, notes_rounding, notes_total_rounding }
 import ./notice { Notice }
 import ./rules { Range }
@@ -58,7 +58,12 @@ internal fn confirm_titles<E>(
   confirmed
 }
 
-internal fn write_notice(checks: [Check], confirmed: Set<Text>, unit: Unit) -> Notice {
+internal fn write_notice(
+  checks: [Check],
+  confirmed: Set<Text>,
+  unit: Unit,
+  places: Places?,
+) -> Notice {
   spec broken = checks.filter(check => not is_acceptable(check.finding, confirmed))
 
   // Each broken rule gives one requisition, in order, and nothing else gives any.
@@ -70,14 +75,21 @@ internal fn write_notice(checks: [Check], confirmed: Set<Text>, unit: Unit) -> N
   // No area is rounded silently.
   claim every at, requisition in result.requisitions {
     if broken[at].finding is :area(area, range) {
-      notes_rounding(requisition.particulars, area, range, unit)
+      notes_rounding(requisition.particulars, area, range, unit, places)
     }
   }
 
   // Nor is a total or a difference.
   claim every at, requisition in result.requisitions {
     if broken[at].finding is :area_total(total, whole, tolerance) {
-      notes_total_rounding(requisition.particulars, total.true_size(), whole, tolerance, unit)
+      notes_total_rounding(
+        requisition.particulars,
+        total.true_size(),
+        whole,
+        tolerance,
+        unit,
+        places,
+      )
     }
   }
 
@@ -87,7 +99,7 @@ internal fn write_notice(checks: [Check], confirmed: Set<Text>, unit: Unit) -> N
   var notice = Notice()
   for check in checks {
     if is_broken(check.finding, confirmed) {
-      notice.add(check.path, check.wording, particulars(check.finding, check.path, unit))
+      notice.add(check.path, check.wording, particulars(check.finding, check.path, unit, places))
     }
   }
 
@@ -135,11 +147,12 @@ fn is_outside<T>(value: T, range: Range<T>, is_less: fn(T, T) -> Bool) -> Bool {
     or (range.high is some(high) and is_less(high, value))
 }
 
-// Says what was lodged at `path` and what the rule allows, with areas in `unit`.
-fn particulars(finding: Finding, path: Str, unit: Unit) -> Text? {
-  claim if finding is :area(area, range) { notes_rounding(result, area, range, unit) }
+// Says what was lodged at `path` and what the rule allows, with areas in `unit`, to any set
+// `places`.
+fn particulars(finding: Finding, path: Str, unit: Unit, places: Places?) -> Text? {
+  claim if finding is :area(area, range) { notes_rounding(result, area, range, unit, places) }
   claim if finding is :area_total(total, whole, tolerance) {
-    notes_total_rounding(result, total.true_size(), whole, tolerance, unit)
+    notes_total_rounding(result, total.true_size(), whole, tolerance, unit, places)
   }
 
   match finding {
@@ -147,9 +160,9 @@ fn particulars(finding: Finding, path: Str, unit: Unit) -> Text? {
     :length(size, range) => describe(size, range, n => n.with_noun("character", "characters"))
     :count(size, range) => describe(size, range, n => "{n}")
     :date(date, range) => describe(date, range, day => "{day}", "Earliest", "Latest")
-    :area(area, range) => describe(area, range, size => size.text_in(unit))
+    :area(area, range) => describe(area, range, size => size.text_in(unit, places))
     :title(number) => "Lodged: {quoted(number)}."
-    :area_total(total, whole, tolerance) => describe_total(total, whole, tolerance, unit)
+    :area_total(total, whole, tolerance) => describe_total(total, whole, tolerance, unit, places)
     :share_total(total) =>
       "Total: {total}. {side(total.compare_with_one() > 0)}: {total.distance_from_one()}."
     :unreadable(shares, field) =>
@@ -172,10 +185,16 @@ fn describe<T>(
   text
 }
 
-fn describe_total(total: Total, whole: Area, tolerance: Area?, unit: Unit) -> Text {
-  var text = "Total: {total.text_in(unit)}. Whole: {whole.text_in(unit)}."
-  text.add(" {side(total.exceeds(whole))}: {total.distance_from(whole).text_in(unit)}.")
-  if tolerance is some(allowed) { text.add(" Tolerance: {allowed.text_in(unit)}.") }
+fn describe_total(
+  total: Total,
+  whole: Area,
+  tolerance: Area?,
+  unit: Unit,
+  places: Places?,
+) -> Text {
+  var text = "Total: {total.text_in(unit, places)}. Whole: {whole.text_in(unit, places)}."
+  text.add(" {side(total.exceeds(whole))}: {total.distance_from(whole).text_in(unit, places)}.")
+  if tolerance is some(allowed) { text.add(" Tolerance: {allowed.text_in(unit, places)}.") }
   text
 }
 

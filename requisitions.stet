@@ -3,7 +3,7 @@
 
 pub module
 
-import ./area
+import ./area { Places }
 import ./checks { list_checks }
 import ./coverage { broken_checks_cover_faults }
 import ./judging { confirm_titles, write_notice }
@@ -22,7 +22,8 @@ pub type Notice = notice.Notice
 pub type Requisition = notice.Requisition
 
 // Returns a notice with one requisition for each rule that the instrument breaks. It shows areas in
-// `unit`.
+// `unit`, and to exactly that many decimal `places` if they're given, as `Area.text_in` does. A
+// number outside 0 to 12 is refused as it is there, even if the notice would have no area.
 //
 // `title_exists` is asked once about each title number, exactly as it was lodged. If it fails, so
 // does this, since a register that can't be reached says nothing about a title.
@@ -30,6 +31,7 @@ pub fn examine<E>(
   instrument: any Checked,
   unit: AreaUnit,
   title_exists: readonly fn(Str) -> Bool fails E,
+  places: Places? = none,
 ) -> Notice fails E uses nothing {
   // Each rule that's broken gives one requisition, in the order of the fields, with its path and
   // its wording. Nothing else gives any.
@@ -41,7 +43,7 @@ pub fn examine<E>(
   claim if succeeds {
     every at, fault in faults_in(Checked.as_value(instrument), title_exists) {
       if (fault.value, fault.rule.condition) is (:area(area), :area(range)) {
-        notes_rounding(result.requisitions[at].particulars, area, range, unit)
+        notes_rounding(result.requisitions[at].particulars, area, range, unit, places)
       }
     }
   }
@@ -53,7 +55,14 @@ pub fn examine<E>(
           is (:list(items), :areas_add_up(name, field, allowed)) {
         particulars = result.requisitions[at].particulars
         named(fault.siblings, name) is :area(whole)
-          and notes_total_rounding(particulars, total_size(items, field), whole, allowed, unit)
+          and notes_total_rounding(
+            particulars,
+            total_size(items, field),
+            whole,
+            allowed,
+            unit,
+            places,
+          )
       }
     }
   }
@@ -68,5 +77,5 @@ pub fn examine<E>(
   confirmed = confirm_titles(checks, title_exists)
   proof broken_checks_cover_faults(checks, demands_on(record), confirmed, title_exists)
   proof sound_means_no_faults(record, title_exists)
-  write_notice(checks, confirmed, unit)
+  write_notice(checks, confirmed, unit, places)
 }

@@ -48,6 +48,11 @@ for places in 13 -1; do
 const acre: Area = "1 acre"
 fn main() { _ = acre.text_in(:hectares, places: $places) }
 END
+
+  refuses 'clause of `Places`' <<END
+data Caveat { title: Text }
+fn main() { _ = examine(Caveat { title: "A1" }, :acres, _ => true, places: $places) }
+END
 done
 
 # The lookup may check, but never change anything.

@@ -18,8 +18,12 @@ pub fn faults(instrument: any Checked) -> List<Text> {
 }
 
 // Each requisition as "path: particulars".
-pub fn details(instrument: any Checked, unit: AreaUnit = :hectares) -> List<Text> {
-  notice = requisitions.examine(instrument, unit, _ => false)
+pub fn details(
+  instrument: any Checked,
+  unit: AreaUnit = :hectares,
+  places: Int? = none,
+) -> List<Text> {
+  notice = requisitions.examine(instrument, unit, _ => false, places)
   notice.requisitions.map(found => "{found.path}: {found.particulars else ""}")
 }
 
