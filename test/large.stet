@@ -29,4 +29,10 @@ fn main() {
   text = "{examine(transfer, :acres, number => number == "T0")}"
   last = "\n{3 * party_count + 1}. description: Shorten it.\n        Lodged: 1,000,000 characters."
   if not text.contains(last) { panic("the notice ends with {text.last_bytes(200)}") }
+
+  to_places = "{examine(transfer, :acres, number => number == "T0", places: 12)}"
+  share = "Lodged: 2.471053814672 acres (rounded; exactly 1 ha). Minimum: 100.000000000000 acres."
+  if to_places.count(share) != party_count {
+    panic("the notice starts {to_places.first_bytes(400)}")
+  }
 }

@@ -16,8 +16,9 @@ Plan is Checked {
   ]
 }
 
-fn particulars(whole: Area, lot_at: fn(Int) -> Lot) -> List<Text> {
-  notice = examine(Plan { whole, lots: List.filled_by(lot_count, lot_at) }, :hectares, _ => true)
+fn particulars(whole: Area, lot_at: fn(Int) -> Lot, places: Int? = none) -> List<Text> {
+  plan = Plan { whole, lots: List.filled_by(lot_count, lot_at) }
+  notice = examine(plan, :hectares, _ => true, places)
   notice.requisitions.map(requisition => requisition.particulars else "")
 }
 
@@ -43,6 +44,16 @@ fn main() {
     "Total: 40,468.564224 ha. Whole: 1 ha. Over by: 40,467.564224 ha.",
     "Total: 100000/999999999. Short by: 999899999/999999999.",
     "Repeated: \"T\" at {sentences(lot_count, ", ", n => "lots[{n}].title")}.",
+  ])
+
+  largest: Area = "999,999,999,999,999.999999999999 ha"
+  to_places =
+    particulars(largest, at => Lot { title: "T{at}", area: largest, share: "1/100000" }, places: 7)
+  require_same(to_places, [
+    "Total: 99,999,999,999,999,999,999.9999999 ha."
+      + " Whole: 1,000,000,000,000,000.0000000 ha (rounded; exactly {largest})."
+      + " Over by: 99,998,999,999,999,999,999.9999999 ha"
+      + " (rounded; exactly 999,989,999,999,999,999,999,999.99900001 m²).",
   ])
 
   in_pairs = particulars("10 ha", at => Lot { title: "T{at / 2 + 1}", area: "1 m²", share: "half" })
