@@ -40,7 +40,7 @@ fn main() {
    Lodged: 0.9884 acres (rounded; exactly 0.4 ha). Minimum: 1 acre.
 ```
 
-`examine` takes the record, the notice's unit (`:square_metres`, `:hectares` or `:acres`) and your title lookup. The lookup may read a database or a file but can't change anything, so it can't make an HTTP request, even a GET. If it fails, `examine` fails with it. To lay a notice out yourself, use `notice.requisitions`, each of which has a `number`, `path`, `wording` and `particulars`. `notice.is_empty()` says that no rule is broken. demo/main.stet is a longer example.
+`examine` takes the record, the notice's unit (`:square_metres`, `:hectares` or `:acres`), your title lookup and, if you like, a number of [decimal places](#decimal-places). The lookup may read a database or a file but can't change anything, so it can't make an HTTP request, even a GET. If it fails, `examine` fails with it. To lay a notice out yourself, use `notice.requisitions`, each of which has a `number`, `path`, `wording` and `particulars`. `notice.is_empty()` says that no rule is broken. demo/main.stet is a longer example.
 
 ## Rules
 Each rule takes its wording first. A range includes its limits, and either one may be left out.
@@ -100,29 +100,48 @@ An empty or left-out list breaks none of these rules. No total is judged if the 
 A list of 100,000 lots, titles or equal shares takes under a second. Shares with many different denominators take time that grows with the square of their number: 10,000 of nine digits take 0.6 s, and 100,000 take 40 s.
 
 ## Areas
-An `Area` is written as `"2.5 ha"`, `"1 acre"` or `"4,046.8564224 m²"`, in a literal, in JSON or for `Area.read(text)`. It holds 15 digits before the point and 12 after, and more are refused, never rounded. `area.text_in(unit)` converts it, and gives every digit if the decimal ends. If it doesn't, it gives four places with the exact value beside them.
+An `Area` is written as `"2.5 ha"`, `"1 acre"` or `"4,046.8564224 m²"`, in a literal, in JSON or for `Area.read(text)`. It holds 15 digits before the point and 12 after, and more are refused, never rounded. `area.text_in(unit)` converts it, and gives every digit if the decimal ends. If it doesn't, it gives four places with the exact value beside them. A notice shows areas in the same way.
+
+## Decimal places
+To match a registry's plans and forms, give `places`, from 0 to 12, for a notice or for one area.
+
+```stet
+notice = examine(transfer, :hectares, number => number == "WK1041", places: 4)
+text = transfer.area.text_in(:hectares, places: 4)  // "0.4000 ha"
+```
+```
+3. area: A new lot must be at least one acre.
+   Lodged: 0.4000 ha. Minimum: 0.4047 ha (rounded; exactly 1 acre).
+```
+
+Each lodged area, limit, total, whole, difference and tolerance then has exactly that many places. A figure with fewer is filled out with zeros. One with more goes to the nearest, and a half goes up. With 0 places there's no decimal point. Shares, counts, lengths and dates don't change, and areas are still judged exactly.
+
+A rounded figure still has the exact value beside it, with all of its digits, even in the notice's own unit: `2.8834 ha (rounded; exactly 2.88338520096 ha)`.
+
+Any other number is refused. A literal such as `places: 13` stops your build. A number that's only known at run time makes the call panic, even if the notice would have no area, so check one from outside before you pass it.
 
 ## What's proved
-`examine` first reads a record into a tree of values, with each field's declared rules. For every such tree, and every lookup that only computes and can't fail:
-- Each broken rule gives exactly one requisition, with its field's path and its own wording, in the order of the fields. Nothing else gives one. meaning.stet says what breaks each rule, and how a path is written.
+`examine` first reads a record into a tree of values, with each field's declared rules. For every such tree, with any number of places or none, and every lookup that only computes and can't fail:
+- Each broken rule gives exactly one requisition, with its field's path and its own wording, in the order of the fields. Nothing else gives one. meaning.stet says what breaks each rule, and how a path is written. So the number of places changes none of that.
 - The notice is empty exactly when every field, however deeply nested, keeps every rule on it.
 - A title passes exactly when the lookup says that it exists, spelled as it was lodged.
 - Areas are compared exactly, with an acre of 4,046.8564224 m².
-- If a requisition's lodged area or limit can't be shown exactly in the notice's unit, the requisition has that area in full, in the unit that it was written in. `text_in` ends with that note exactly when the area can't be shown exactly.
+- If a requisition's lodged area or limit can't be shown exactly in the notice's unit and places, the requisition has that area in full, in the unit that it was written in. `text_in` ends with that note exactly when the area can't be shown exactly.
 - Totals are exact. Areas that total their whole, give or take any tolerance, always pass, and no others do. Shares that can all be read pass exactly when they total one. Neither is judged on an empty list, or with a value left out.
 - `no_repeats` is broken exactly when two items have the same text, and it isn't blank.
-- If a total of areas or its difference from the whole can't be shown exactly in the notice's unit, the requisition has it in full, in square metres. It has such a whole or tolerance in full too.
+- If a total of areas or its difference from the whole can't be shown exactly in the notice's unit and places, the requisition has it in full, in square metres. It has such a whole or tolerance in full too.
 
 These are proved too:
 - Requisitions are numbered from one with no gaps, and a notice's text has each one whole, once and in order.
-- Converting an area never overflows. The number is either exact, or is marked as rounded and is within half of its last place. Only a conversion into acres from another unit is ever rounded.
+- Converting an area never overflows. The number is either exact, or is marked as rounded and is the nearest in its last place, with a half going up. With no number of places, only a conversion into acres from another unit is ever rounded.
 - Each of the four sample instruments in demo/proved.stet gets an empty notice exactly when it's in order, whatever its fields hold. Those proofs start from the record itself, so they include reading it.
 
 ## What's only tested
 - Reading any other type of record into the tree, with its fields' names and order, and the rules that its declarations make.
 - Which characters are invisible, and so whether a text is blank and how long it is. The tests try each one in Unicode's tables.
 - Lookups that use a port or can fail, and that each title is asked about only once.
-- Reading an area from text, and that the figure in a requisition or from `text_in` is the converted number, in the unit that was asked for. Printed areas are compared with unlimited integers.
+- Reading an area from text, and that the figure in a requisition or from `text_in` is the converted number, in the unit and with the places that were asked for. Printed areas are compared with unlimited integers.
+- Refusing a number of places outside 0 to 12.
 - Reading a share from text, and so which shares are unreadable.
 - The figures that are printed for a total and a difference, apart from the exact value beside a rounded one, and that a fraction is in lowest terms. These are compared with unlimited integers too.
 - The rest of a requisition's particulars, such as what was lodged, how a title is quoted, whether a total is called over or short, and which repeats and unreadable shares are listed, and where.

@@ -146,7 +146,7 @@ fn Area.figure_in(self, unit: Unit, places: Places?) -> Figure {
 
   last = last_place_size(unit, places else default_places)
   (count, dropped) = size.divmod(last) else panic("the divisor isn't 0")
-  prove dropped.value() == @true_size() % step
+  prove dropped.value() == @true_size() % step  // So the figure is exact just if this is 0.
   if dropped == u128.zero { return :filled(count) }
 
   twice = dropped.checked_add(dropped) else panic("it's under 10^24")
