@@ -121,30 +121,31 @@ A rounded figure still has the exact value beside it, with all of its digits, ev
 Any other number is refused. A literal such as `places: 13` stops your build. A number that's only known at run time makes the call panic, even if the notice would have no area, so check one from outside before you pass it.
 
 ## What's proved
-`examine` first reads a record into a tree of values, with each field's declared rules. For every such tree, with any number of places or none, and every lookup that only computes and can't fail:
-- Each broken rule gives exactly one requisition, with its field's path and its own wording, in the order of the fields. Nothing else gives one. meaning.stet says what breaks each rule, and how a path is written. So the number of places changes none of that.
+`examine` first reads your record's values and the rules on its fields. That step is only tested. These hold for whatever it reads, in any unit and with any number of places or none:
+- Each broken rule gives exactly one requisition, with its field's path and its own wording, in the order of the fields. Nothing else gives one. meaning.stet says what breaks each rule, and how a path is written.
 - The notice is empty exactly when every field, however deeply nested, keeps every rule on it.
 - A title passes exactly when the lookup says that it exists, spelled as it was lodged.
 - Areas are compared exactly, with an acre of 4,046.8564224 m².
-- If a requisition's lodged area or limit can't be shown exactly in the notice's unit and places, the requisition has that area in full, in the unit that it was written in. `text_in` ends with that note exactly when the area can't be shown exactly.
-- Totals are exact. Areas that total their whole, give or take any tolerance, always pass, and no others do. Shares that can all be read pass exactly when they total one. Neither is judged on an empty list, or with a value left out.
+- `areas_add_up` is broken exactly when the total is further from the whole than any tolerance allows. `shares_add_up` is broken exactly when a share is unreadable or the total isn't one. No total is judged if the list is empty, or if an area, a share or the whole is left out.
 - `no_repeats` is broken exactly when two items have the same text, and it isn't blank.
-- If a total of areas or its difference from the whole can't be shown exactly in the notice's unit and places, the requisition has it in full, in square metres. It has such a whole or tolerance in full too.
+- No area is rounded silently. If one can't be shown exactly, the requisition also has its exact value. That goes for a lodged area, a limit, a total, a whole, a difference and a tolerance.
+
+Those proofs are for a lookup that only computes and can't fail, such as a search of a Set. One that reads a file or a database, or can fail, is only tested. They also say only what's in a notice, and not that `examine` always returns one without a panic.
 
 These are proved too:
 - Requisitions are numbered from one with no gaps, and a notice's text has each one whole, once and in order.
-- Converting an area never overflows. The number is either exact, or is marked as rounded and is the nearest in its last place, with a half going up. With no number of places, only a conversion into acres from another unit is ever rounded.
-- Each of the four sample instruments in demo/proved.stet gets an empty notice exactly when it's in order, whatever its fields hold. Those proofs start from the record itself, so they include reading it.
+- `text_in` ends with the exact area, in the unit that it was written in, when it can't show that area exactly, and only then.
+- The arithmetic that converts an area never overflows. Its answer is exact, or else the nearest in its last place, with a half going up. With no number of places, it only rounds into acres from another unit. Printing that answer is only tested.
+- Each of the four sample instruments in demo/proved.stet gets an empty notice exactly when it's in order, whatever its fields hold. Those proofs include reading the record.
 
 ## What's only tested
-- Reading any other type of record into the tree, with its fields' names and order, and the rules that its declarations make.
+- Reading any other type of record: its values, its fields' names and order, and the rules declared on them.
+- Reading an area or a share from text, and so which ones are refused or unreadable.
 - Which characters are invisible, and so whether a text is blank and how long it is. The tests try each one in Unicode's tables.
-- Lookups that use a port or can fail, and that each title is asked about only once.
-- Reading an area from text, and that the figure in a requisition or from `text_in` is the converted number, in the unit and with the places that were asked for. Printed areas are compared with unlimited integers.
-- Refusing a number of places outside 0 to 12.
-- Reading a share from text, and so which shares are unreadable.
-- The figures that are printed for a total and a difference, apart from the exact value beside a rounded one, and that a fraction is in lowest terms. These are compared with unlimited integers too.
+- Every printed figure, apart from the exact value beside a rounded one. That covers its digits, its unit and its number of places, and that a fraction is in lowest terms. The tests compare figures with ones worked out in integers of any size.
 - The rest of a requisition's particulars, such as what was lodged, how a title is quoted, whether a total is called over or short, and which repeats and unreadable shares are listed, and where.
-- Refusing a rule that doesn't fit its field. The proofs are about calls that return, and `examine` may panic if such a rule ever got past the build.
+- That the lookup is asked about each title only once.
+- Refusing a number of places outside 0 to 12.
+- Refusing a rule that doesn't fit its field. `examine` may panic if such a rule ever got past the build.
 
-The compiler checks that a lookup changes nothing, though it may log or print. If a host answers a port of yours, the compiler trusts its operation's `readonly`.
+The compiler checks that a lookup changes nothing, though it may log or print. It can't check code in another language, so if your lookup calls some through a port that's marked `readonly`, it trusts the mark.
