@@ -95,3 +95,18 @@ test "each list in a list of lists has to make one" {
   expect details(Partition { lots: [["1"], ["1/2"], [], ["1/2", "half"], ["1/2", "1/2"]] })
     == ["lots[2]: Total: 1/2. Short by: 1/2.", `lots[4]: Unreadable: "half" at lots[4][2].`]
 }
+
+data Undivided { shares: List<Text?> }
+
+Undivided is Checked {
+  may read
+  shares as [shares_add_up("Restate the shares.")]
+}
+
+test "shares that are already over one break the rule, though another is left out" {
+  expect details(Undivided { shares: ["2/3", none, "1/2"] })
+    == ["shares: Total: 7/6. Over by: 1/6. Parts that are left out aren't counted."]
+  expect details(Undivided { shares: ["2/3", none, "1/2", "half"] })
+    == [`shares: Unreadable: "half" at shares[4].`]
+  expect details(Undivided { shares: ["1/2", "1/2", none] }).is_empty()
+}

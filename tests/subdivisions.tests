@@ -106,3 +106,24 @@ test "each list in a list of lists is compared with the whole in its own record"
     "stages[1].options[2]: Total: 2 ha. Whole: 1 ha. Over by: 1 ha. Tolerance: 0 ha.",
   ]
 }
+
+test "parts that are already over the whole break the rule, though another is left out" {
+  parts: List<Area?> = ["1.5 ha", "1.5 ha", none]
+  expect details(Exact { whole: "2 ha", parts })
+    == ["parts: Total: 3 ha. Whole: 2 ha. Over by: 1 ha. Parts that are left out aren't counted."]
+  expect details(Exact { whole: none, parts }).is_empty()
+}
+
+fn in_two_hectares(areas: [Area?]) -> Plan {
+  Plan { whole: "2 ha", lots: areas.map(area => some(Lot { area })) }
+}
+
+test "with a lot left out, only an excess beyond the tolerance breaks the rule" {
+  expect details(in_two_hectares([none, "1.5 ha", "0.5001 ha"])).is_empty()
+  expect details(in_two_hectares([none, "1 ha"])).is_empty()
+  expect details(in_two_hectares([none, "1.5 ha", "0.5002 ha"]), :hectares, places: 2) == [
+    "lots: Total: 2.00 ha (rounded; exactly 20,002 m²). Whole: 2.00 ha."
+      + " Over by: 0.00 ha (rounded; exactly 2 m²). Tolerance: 0.00 ha (rounded; exactly 1 m²)."
+      + " Parts that are left out aren't counted.",
+  ]
+}
