@@ -113,7 +113,7 @@ fn over(long: Nat, factor: Term) -> Nat {
 
 // Cut the land into equal pieces, so that each share is a whole number of them. Then the shares
 // total one exactly when no piece is left over, and none is given twice.
-spec fn pieces_taken(shares: [Share], pieces: Int) -> Int {
+internal spec fn pieces_taken(shares: [Share], pieces: Int) -> Int {
   shares.sum(share => pieces / share.denominator * share.numerator)
 }
 
@@ -124,7 +124,7 @@ internal proof fn one_is_every_piece(shares: [Share], pieces: Int) {
   pieces_are_in_proportion(shares, pieces)
 }
 
-proof fn pieces_are_in_proportion(shares: [Share], pieces: Int) {
+internal proof fn pieces_are_in_proportion(shares: [Share], pieces: Int) {
   require every share in shares { pieces % share.denominator == 0 }
   claim pieces_taken(shares, pieces) * total_denominator(shares) == total_numerator(shares) * pieces
 

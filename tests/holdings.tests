@@ -110,3 +110,14 @@ test "shares that are already over one break the rule, though another is left ou
     == [`shares: Unreadable: "half" at shares[4].`]
   expect details(Undivided { shares: ["1/2", "1/2", none] }).is_empty()
 }
+
+type Sixths = Int where 1 <= it <= 4
+
+test "with a share left out anywhere, the rest pass exactly when they're at most one" (
+  before: List<Sixths?>,
+  after: List<Sixths?>,
+) {
+  drafts: List<Sixths?> = before + [none] + after
+  transfer = transfer_of(drafts.map(draft => draft.map(count => "{count}/6")))
+  expect faults(transfer).is_empty() == (drafts.filter_map(draft => draft).sum() <= 6)
+}

@@ -127,3 +127,30 @@ test "with a lot left out, only an excess beyond the tolerance breaks the rule" 
       + " Parts that are left out aren't counted.",
   ]
 }
+
+// A lot may be left out, or only its area. Small numbers make a total fall on a limit often.
+type Few = Int where 0 <= it <= 4
+type Draft = no_lot | no_area | given(square_metres: Few)
+
+fn square_metres(count: Int) -> Area { Area.read("{count} m²") else panic("it's an area") }
+
+test "a list passes exactly when some areas for the lots that lack one would make it add up" (
+  drafts: List<Draft>,
+) {
+  lots: List<Lot?> = drafts.map(draft => match draft {
+    :no_lot => none
+    :no_area => some(Lot { area: none })
+    :given(count) => some(Lot { area: square_metres(count) })
+  })
+
+  given = drafts.sum(draft => if draft is :given(count) { count } else { 0 })
+  has_gap = drafts.any(draft => draft is not :given(_))
+  for whole in max(given - 3, 0)..=given + 3 {
+    most_added = if has_gap { whole } else { 0 }
+    can_add_up = List
+      .filled_by(most_added + 1, added => given + added)
+      .any(total => whole - 1 <= total <= whole + 1)
+    expect faults(Plan { lots, whole: square_metres(whole) }).is_empty()
+      == (can_add_up or lots.is_empty())
+  }
+}
