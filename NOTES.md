@@ -1,10 +1,7 @@
 # Notes
 
 ## Open questions about the spec
-- **Should the exact value beside a rounded figure keep all its places?** It does here, even when
-  it's in the notice's unit, as in `2.8834 ha (rounded; exactly 2.88338520096 ha)`. The ticket gives
-  every area in that unit the set number of places, but cutting this one, or leaving it out, would
-  round silently, against rules 5 and 8.
+None.
 
 ## Rules that must always hold
 1. Every broken rule gives exactly one requisition, under its field's path and in the rule's own
@@ -12,10 +9,12 @@
 2. Nobody is asked to fix what isn't wrong: a record that breaks no rule yields an empty notice.
 3. Requisitions are numbered from one with no gaps, in the order of the record's fields.
 4. An area is judged and converted exactly, with an acre of 4,046.8564224 square metres.
-5. No area is rounded silently: a rounded figure always has the exact one beside it.
+5. No area is rounded silently: a rounded figure always has the exact one beside it, with all its
+   digits, even in the notice's own unit.
 6. A title number passes only if the register said that it exists, and asking changes nothing.
 7. Totals are exact: parts that make up the whole always pass, and a shortfall or excess beyond the
-   tolerance never does, however small.
+   tolerance never does, however small. If some parts are left out, no shortfall is judged, but
+   given parts that already exceed the whole beyond the tolerance never pass.
 8. No total or difference is rounded silently.
 9. The number of places never changes which rules are broken, or a requisition's number, path or
    wording.

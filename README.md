@@ -95,7 +95,7 @@ Plan is Checked {
 - **A share** is `1`, or a fraction such as `2/3` of two whole numbers from 1 to 999999999, with spaces allowed at its ends and around the slash. Any other text, even blank, breaks the rule. Then there's no total, and each such share has a sentence: `Unreadable: "one half" at owners[2].share.`
 - **A repeat** is the same text, exactly as it was lodged. Blank and left-out texts never count.
 
-An empty or left-out list breaks none of these rules. No total is judged if the whole, or any item's area or share, is left out, so declare `required` on those too. An unreadable share still breaks its rule then. A part that breaks some other rule still counts.
+An empty or left-out list breaks none of these rules. No total is judged if the whole is left out. If some items' areas or shares are left out, those that are given are judged for an excess only, and the particulars end with `Parts that are left out aren't counted.` So to catch every shortfall, declare `required` on the whole and the parts too. An unreadable share breaks its rule whatever is left out. A part that breaks some other rule still counts.
 
 A list of 100,000 lots, titles or equal shares takes under a second. Shares with many different denominators take time that grows with the square of their number: 10,000 of nine digits take 0.6 s, and 100,000 take 40 s.
 
@@ -126,7 +126,7 @@ Any other number is refused. A literal such as `places: 13` stops your build. A 
 - The notice is empty exactly when every field, however deeply nested, keeps every rule on it.
 - A title passes exactly when the lookup says that it exists, spelled as it was lodged.
 - Areas are compared exactly, with an acre of 4,046.8564224 m².
-- `areas_add_up` is broken exactly when the total is further from the whole than any tolerance allows. `shares_add_up` is broken exactly when a share is unreadable or the total isn't one. No total is judged if the list is empty, or if an area, a share or the whole is left out.
+- `areas_add_up` is broken exactly when the total is further from the whole than any tolerance allows. `shares_add_up` is broken exactly when a share is unreadable or the total isn't one. If some parts are left out, the total is of those that are given, and only an excess breaks either rule. So parts that are already too much never pass. No total is judged if the list is empty or the whole is left out.
 - `no_repeats` is broken exactly when two items have the same text, and it isn't blank.
 - No area is rounded silently. If one can't be shown exactly, the requisition also has its exact value. That goes for a lodged area, a limit, a total, a whole, a difference and a tolerance.
 
@@ -143,7 +143,7 @@ These are proved too:
 - Reading an area or a share from text, and so which ones are refused or unreadable.
 - Which characters are invisible, and so whether a text is blank and how long it is. The tests try each one in Unicode's tables.
 - Every printed figure, apart from the exact value beside a rounded one. That covers its digits, its unit and its number of places, and that a fraction is in lowest terms. The tests compare figures with ones worked out in integers of any size.
-- The rest of a requisition's particulars, such as what was lodged, how a title is quoted, whether a total is called over or short, and which repeats and unreadable shares are listed, and where.
+- The rest of a requisition's particulars, such as what was lodged, how a title is quoted, whether a total is called over or short or is said to leave parts out, and which repeats and unreadable shares are listed, and where.
 - That the lookup is asked about each title only once.
 - Refusing a number of places outside 0 to 12.
 - Refusing a rule that doesn't fit its field. `examine` may panic if such a rule ever got past the build.

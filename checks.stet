@@ -6,7 +6,7 @@ import ./judging { Check, Finding, Repeat, Unreadable, is_acceptable }
 import ./meaning {
   Place, applies, case_of, demands_at, demands_on, field_demands, field_path, item_demands, meets,
   own_demands, has_every_area, total_size, has_unreadable_share, has_every_share, make_one,
-  shares_in, share_in, has_no_repeats, is_repeat, text_in, part_in,
+  exceed_one, shares_in, share_in, has_no_repeats, is_repeat, text_in, part_in,
 }
 import ./rules { Condition, Range, Rule }
 import ./shares { Fraction, Share }
@@ -110,7 +110,8 @@ fn measure(condition: Condition, value: Value, siblings: [Field]) -> Finding? {
     (:areas_add_up(name, field, tolerance), :list(items)) => {
       if items.is_empty() { return none }
       :area(whole) = value_named(siblings, name) else return none
-      :area_total(try add_areas(items, field), whole, tolerance)
+      (total, is_partial) = add_areas(items, field)
+      :area_total(total, whole, tolerance, is_partial)
     }
     (:shares_add_up(field), :list(items)) => measure_shares(items, field)
     (:no_repeats(field), :list(items)) => :repeats(find_repeats(items, field), field)
@@ -118,30 +119,33 @@ fn measure(condition: Condition, value: Value, siblings: [Field]) -> Finding? {
   }
 }
 
-// Returns none if an item or its area was left out.
-fn add_areas(items: [Value], field: Str?) -> Total? {
-  claim items.size == 0 or (result is not none) == has_every_area(items, field)
-  claim if result is some(total) { total.true_size() == total_size(items, field) }
+// Returns the total of the areas that are given, and whether any item or its area was left out.
+fn add_areas(items: [Value], field: Str?) -> (Total, Bool) {
+  claim result.0.true_size() == total_size(items, field)
+  claim items.size == 0 or result.1 == not has_every_area(items, field)
 
-  var total = Total.zero()
+  var total = Total.zero(), is_partial = false
   for at, item in items {
     invariant total.true_size() == total_size(items[..at], field)
+    invariant is_partial == any done in items[..at] { part_in(done, field) is not :area(_) }
 
-    :area(area) = part_of(item, field) else return none
-    total = total.plus(area)
+    if part_of(item, field) is :area(area) { total = total.plus(area) } else { is_partial = true }
   }
 
-  total
+  (total, is_partial)
 }
 
-// Returns none if no share is unreadable, but there are none or one was left out.
+// Returns none if the list is empty.
 fn measure_shares(items: [Value], field: Str?) -> Finding? {
   claim match result {
     some(:unreadable(_, _)) => has_unreadable_share(items, field)
-    some(:share_total(total)) =>
-      has_every_share(items, field) and total.is_one() == make_one(shares_in(items, field))
+    some(:share_total(total, is_partial)) => items.size > 0
+      and not has_unreadable_share(items, field)
+      and is_partial == not has_every_share(items, field)
+      and total.is_one() == make_one(shares_in(items, field))
+      and total.is_over_one() == exceed_one(shares_in(items, field))
     some(_) => false
-    none => not has_unreadable_share(items, field) and not has_every_share(items, field)
+    none => items.size == 0
   }
 
   var shares = List<Share>(), unreadable = List<Unreadable>()
@@ -159,8 +163,8 @@ fn measure_shares(items: [Value], field: Str?) -> Finding? {
   }
 
   if not unreadable.is_empty() { return :unreadable(unreadable, field) }
-  if items.is_empty() or shares.size < items.size { return none }
-  :share_total(Fraction.total_of(shares))
+  if items.is_empty() { return none }
+  :share_total(Fraction.total_of(shares), is_partial: shares.size < items.size)
 }
 
 // Lists the texts that several items have, in order of first appearance.

@@ -29,8 +29,8 @@ internal spec fn is_finding_for(
     (:registered_title, :text(number)) => finding is :title(asked) and asked == number
     (:area(range), :area(area)) => identical(finding, :area(area, range))
     (:areas_add_up(name, field, tolerance), :list(items)) => finding
-        is :area_total(total, whole, allowed)
-      and has_every_area(items, field)
+        is :area_total(total, whole, allowed, is_partial)
+      and is_partial == not has_every_area(items, field)
       and total.true_size() == total_size(items, field)
       and identical(named(siblings, name), :area(whole))
       and identical(allowed, tolerance)

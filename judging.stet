@@ -2,7 +2,7 @@
 
 import time { Date }
 import ./area { Area, Places, Unit }
-import ./meaning { is_close, notes_rounding, notes_total_rounding }
+import ./meaning { is_over, is_short, notes_rounding, notes_total_rounding }
 import ./notice { Notice }
 import ./rules { Range }
 import ./shares { Fraction }
@@ -12,7 +12,8 @@ import ./visibility { is_blank }
 // One rule, at one place in a record.
 internal data Check { path: Text, wording: Str, finding: Finding }
 
-// What was found there, and the range that the rule allows.
+// What was found there, and the range that the rule allows. A total is partial if some parts were
+// left out. Those could make up a shortfall, but can't undo an excess.
 internal type Finding =
   | presence(Bool)
   | length(Int, Range<Int>)
@@ -20,8 +21,8 @@ internal type Finding =
   | date(Date, Range<Date>)
   | area(Area, Range<Area>)
   | title(Str)
-  | area_total(Total, whole: Area, tolerance: Area?)
-  | share_total(Fraction)
+  | area_total(Total, whole: Area, tolerance: Area?, is_partial: Bool)
+  | share_total(Fraction, is_partial: Bool)
   | unreadable(List<Unreadable>, field: Str?)
   | repeats(List<Repeat>, field: Str?)
 
@@ -81,7 +82,7 @@ internal fn write_notice(
 
   // Nor is a total or a difference.
   claim every at, requisition in result.requisitions {
-    if broken[at].finding is :area_total(total, whole, tolerance) {
+    if broken[at].finding is :area_total(total, whole, tolerance, _) {
       notes_total_rounding(
         requisition.particulars,
         total.true_size(),
@@ -118,8 +119,12 @@ internal spec fn is_acceptable(finding: Finding, confirmed: Set<Text>) -> Bool {
       (range.low else area).true_size() <= area.true_size() <= (range.high else area).true_size()
     }
     :title(number) => confirmed.has(number)
-    :area_total(total, whole, tolerance) => is_close(total.true_size(), whole, tolerance)
-    :share_total(total) => total.is_one()
+    :area_total(total, whole, tolerance, is_partial) => not is_over(
+      total.true_size(),
+      whole,
+      tolerance,
+    ) and (is_partial or not is_short(total.true_size(), whole, tolerance))
+    :share_total(total, is_partial) => total.is_one() or (is_partial and not total.is_over_one())
     :unreadable(_, _) => false
     :repeats(repeats, _) => repeats.size == 0
   }
@@ -134,9 +139,14 @@ fn is_broken(finding: Finding, confirmed: Set<Text>) -> Bool {
     :date(date, range) => is_outside(date, range, (a, b) => a < b)
     :area(area, range) => is_outside(area, range, (a, b) => a.is_smaller_than(b))
     :title(number) => not confirmed.has(number)
-    :area_total(total, whole, tolerance) =>
-      total.distance_from(whole).exceeds(tolerance else "0 m²")
-    :share_total(total) => total.compare_with_one() != 0
+    :area_total(total, whole, tolerance, is_partial) => total.distance_from(whole)
+        .exceeds(tolerance else "0 m²")
+      and (total.exceeds(whole) or not is_partial)
+    :share_total(total, is_partial) => if is_partial {
+      total.compare_with_one() > 0
+    } else {
+      total.compare_with_one() != 0
+    }
     :unreadable(_, _) => true
     :repeats(repeats, _) => not repeats.is_empty()
   }
@@ -151,7 +161,7 @@ fn is_outside<T>(value: T, range: Range<T>, is_less: fn(T, T) -> Bool) -> Bool {
 // `places`.
 fn particulars(finding: Finding, path: Str, unit: Unit, places: Places?) -> Text? {
   claim if finding is :area(area, range) { notes_rounding(result, area, range, unit, places) }
-  claim if finding is :area_total(total, whole, tolerance) {
+  claim if finding is :area_total(total, whole, tolerance, _) {
     notes_total_rounding(result, total.true_size(), whole, tolerance, unit, places)
   }
 
@@ -162,9 +172,11 @@ fn particulars(finding: Finding, path: Str, unit: Unit, places: Places?) -> Text
     :date(date, range) => describe(date, range, day => "{day}", "Earliest", "Latest")
     :area(area, range) => describe(area, range, size => size.text_in(unit, places))
     :title(number) => "Lodged: {quoted(number)}."
-    :area_total(total, whole, tolerance) => describe_total(total, whole, tolerance, unit, places)
-    :share_total(total) =>
+    :area_total(total, whole, tolerance, is_partial) =>
+      describe_total(total, whole, tolerance, unit, places) + note_if_partial(is_partial)
+    :share_total(total, is_partial) =>
       "Total: {total}. {side(total.compare_with_one() > 0)}: {total.distance_from_one()}."
+        + note_if_partial(is_partial)
     :unreadable(shares, field) =>
       shares.map(share => describe_unreadable(share, path, field)).join(" ")
     :repeats(repeats, field) =>
@@ -198,8 +210,12 @@ fn describe_total(
   text
 }
 
-fn side(is_over: Bool) -> Str {
-  if is_over { "Over by" } else { "Short by" }
+fn side(is_excess: Bool) -> Str {
+  if is_excess { "Over by" } else { "Short by" }
+}
+
+fn note_if_partial(is_partial: Bool) -> Str {
+  if is_partial { " Parts that are left out aren't counted." } else { "" }
 }
 
 fn describe_unreadable(share: Unreadable, path: Str, field: Str?) -> Text {

@@ -34,9 +34,12 @@ internal spec fn meets(
     (:registered_title, :text(number)) => title_exists(number)
     (:areas_add_up(name, field, tolerance), :list(items)) => {
       :area(whole) = named(siblings, name) else return true
-      not has_every_area(items, field) or is_close(total_size(items, field), whole, tolerance)
+      total = total_size(items, field)
+      not is_over(total, whole, tolerance)
+        and not (has_every_area(items, field) and is_short(total, whole, tolerance))
     }
     (:shares_add_up(field), :list(items)) => not has_unreadable_share(items, field)
+      and not exceed_one(shares_in(items, field))
       and (not has_every_share(items, field) or make_one(shares_in(items, field)))
     (:no_repeats(field), :list(items)) => has_no_repeats(items, field)
 
@@ -79,14 +82,22 @@ internal spec fn has_every_area(items: [Value], field: Str?) -> Bool {
   items.size > 0 and every item in items { part_in(item, field) is :area(_) }
 }
 
+// The total of the areas that are given.
 internal spec fn total_size(items: [Value], field: Str?) -> Int {
   items.sum(item => if part_in(item, field) is :area(area) { area.true_size() } else { 0 })
 }
 
-// Whether a total is the whole, give or take any tolerance.
-internal spec fn is_close(total: Int, whole: Area, tolerance: Area?) -> Bool {
-  allowed = if tolerance is some(area) { area.true_size() } else { 0 }
-  whole.true_size() - allowed <= total <= whole.true_size() + allowed
+// Whether a total is past the whole by more than any tolerance.
+internal spec fn is_over(total: Int, whole: Area, tolerance: Area?) -> Bool {
+  total > whole.true_size() + allowance(tolerance)
+}
+
+internal spec fn is_short(total: Int, whole: Area, tolerance: Area?) -> Bool {
+  total < whole.true_size() - allowance(tolerance)
+}
+
+spec fn allowance(tolerance: Area?) -> Int {
+  if tolerance is some(area) { area.true_size() } else { 0 }
 }
 
 internal spec fn text_in(item: Value, field: Str?) -> Str? {
@@ -117,6 +128,10 @@ internal spec fn make_one(shares: [Share]) -> Bool {
   total_numerator(shares) == total_denominator(shares)
 }
 
+internal spec fn exceed_one(shares: [Share]) -> Bool {
+  total_numerator(shares) > total_denominator(shares)
+}
+
 internal spec fn total_numerator(shares: [Share]) -> Int {
   last = shares.last() else return 0
   others = shares[..shares.size - 1]
@@ -141,7 +156,8 @@ internal spec fn is_repeat(first: Value, second: Value, field: Str?) -> Bool {
   text_in(second, field) == text and visible_part(text).size > 0
 }
 
-// A rule doesn't apply if a value that it's about was left out, unless it asks for that value.
+// A rule doesn't apply if a value that it's about was left out, unless it asks for that value. A
+// rule on a total applies to any list with items, whichever of them are left out.
 internal spec fn applies(condition: Condition, value: Value, siblings: [Field]) -> Bool {
   // So leaving such a rule out can't hide a fault.
   claim result or meets(value, condition, siblings, _ => false)
@@ -150,10 +166,9 @@ internal spec fn applies(condition: Condition, value: Value, siblings: [Field]) 
     :required | :includes(_, _) => true
     :not_before(name) | :not_after(name) =>
       value is not :absent and date_named(siblings, name) is not none
-    :areas_add_up(whole, field, _) =>
-      named(siblings, whole) is :area(_) and value is :list(items) and has_every_area(items, field)
-    :shares_add_up(field) => value is :list(items)
-      and (has_unreadable_share(items, field) or has_every_share(items, field))
+    :areas_add_up(whole, _, _) =>
+      named(siblings, whole) is :area(_) and value is :list(items) and items.size > 0
+    :shares_add_up(_) => value is :list(items) and items.size > 0
     else => value is not :absent
   }
 }

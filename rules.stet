@@ -80,7 +80,8 @@ pub fn registered_title(wording: Str) -> Rule uses nothing {
 
 // The areas in `field` of a list's items total the `whole`, which is an area in the same record as
 // the list, give or take any `tolerance`. With no field, the items are the areas. No total is
-// judged if the list is empty, or if any of those areas is left out.
+// judged if the list is empty or the whole is left out. If some parts are left out, the rest break
+// the rule only by an excess.
 pub fn areas_add_up(wording: Str, whole: Str, field: Str? = none, tolerance: Area? = none) -> Rule
     uses nothing {
   Rule { condition: :areas_add_up(whole, field, tolerance), wording }
@@ -88,7 +89,8 @@ pub fn areas_add_up(wording: Str, whole: Str, field: Str? = none, tolerance: Are
 
 // The shares in `field` of a list's items total exactly one. With no field, the items are the
 // shares. Each is a text, "1" or a fraction such as "2/3", and any other text breaks the rule. No
-// total is judged if the list is empty, or if a share is left out.
+// total is judged if the list is empty. If some shares are left out, the rest break the rule only
+// by an excess.
 pub fn shares_add_up(wording: Str, field: Str? = none) -> Rule uses nothing {
   Rule { condition: :shares_add_up(field), wording }
 }

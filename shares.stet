@@ -3,7 +3,7 @@
 import big { Nat }
 import unicode
 import ./division { divide }
-import ./meaning { make_one, total_denominator, total_numerator }
+import ./meaning { exceed_one, make_one, total_denominator, total_numerator }
 
 type Term = Int where 1 <= it <= 999_999_999
 
@@ -28,6 +28,8 @@ internal type Fraction { numerator: Nat, denominator: Nat }
 
 internal spec fn Fraction.is_one(self) -> Bool { @numerator.value() == @denominator.value() }
 
+internal spec fn Fraction.is_over_one(self) -> Bool { @numerator.value() > @denominator.value() }
+
 // Whether the fraction is the same number as `top` over `bottom`.
 spec fn Fraction.equals(self, top: Int, bottom: Int) -> Bool {
   @denominator.value() > 0 and @numerator.value() * bottom == top * @denominator.value()
@@ -36,6 +38,7 @@ spec fn Fraction.equals(self, top: Int, bottom: Int) -> Bool {
 internal fn Fraction.total_of(shares: [Share]) -> Fraction {
   claim result.equals(total_numerator(shares), total_denominator(shares))
   claim result.is_one() == make_one(shares)
+  claim result.is_over_one() == exceed_one(shares)
 
   var total = Fraction { numerator: Nat.zero(), denominator: Nat.from_u64(1) }
   for at, share in shares {

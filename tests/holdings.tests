@@ -72,9 +72,10 @@ test "each unreadable share has a sentence, even if another is left out" {
     == [`owners: Unreadable: "one half" at owners[2].share. Unreadable: "1/0" at owners[4].share.`]
 }
 
-test "no total is judged if an owner or a share is left out" {
+test "only an excess is judged if an owner or a share is left out" {
   expect details(transfer_of(["1/2", none])).is_empty()
-  expect details(transfer_of(["1", none, "1"])).is_empty()
+  expect details(transfer_of(["1", none, "1"]))
+    == ["owners: Total: 2. Over by: 1. Parts that are left out aren't counted."]
   expect details(Transfer { owners: [none, Owner { share: "1/2" }] }).is_empty()
 }
 

@@ -44,11 +44,10 @@ test "a difference that's finer than any one area breaks the rule" {
   )[0].ends_with(" Short by: 0.0000000000001435776 m².")
 }
 
-test "no total is judged if the list is empty, or if anything is left out" {
+test "no total is judged if the list is empty, or if it or the whole is left out" {
   expect details(Exact { whole: "1 ha", parts: [] }).is_empty()
   expect details(Exact { whole: "1 ha", parts: none }).is_empty()
   expect details(Exact { whole: none, parts: ["2 ha"] }).is_empty()
-  expect details(Exact { whole: "1 ha", parts: ["2 ha", none] }).is_empty()
 }
 
 data Lot { area: Area?, frontage: Area = "9 ha" }
@@ -80,7 +79,7 @@ test "a total may be out by the tolerance, and no more" {
   expect faults(with_second_lot("15,001.000000000001 m²")) == ["lots: Resurvey."]
 }
 
-test "no total is judged if a lot or its area is left out" {
+test "no shortfall is judged if a lot or its area is left out" {
   expect faults(with_second_lot(none)).is_empty()
   expect faults(Plan { lots: [none, Lot { area: "1 ha" }] }).is_empty()
 }
@@ -112,6 +111,7 @@ test "parts that are already over the whole break the rule, though another is le
   expect details(Exact { whole: "2 ha", parts })
     == ["parts: Total: 3 ha. Whole: 2 ha. Over by: 1 ha. Parts that are left out aren't counted."]
   expect details(Exact { whole: none, parts }).is_empty()
+  expect faults(Exact { whole: "1 ha", parts: ["2 ha", none] }) == ["parts: Resurvey."]
 }
 
 fn in_two_hectares(areas: [Area?]) -> Plan {
