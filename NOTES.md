@@ -50,4 +50,6 @@ None.
 - If a list's item is left out, so is its area, share or text. It keeps its number in a path.
 - On a list of lists, `each_item` judges each inner list by itself. Each one's areas are compared
   with the same whole, and a text in two of them isn't a repeat.
+- Inside a text, one kind of space isn't the same as another, so `WK 1` with a no-break space isn't
+  a repeat of it with a plain one. A joiner or a variation selector is invisible, even in an emoji.
 - A variant's case can't declare that areas add up, since there's no whole beside its one value.

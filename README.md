@@ -93,7 +93,7 @@ Plan is Checked {
 
 - **Areas** may be in any units, and their total may be larger or finer than an `Area` can be. With no tolerance, any difference breaks the rule. A rounded total or difference has its exact value beside it, in square metres.
 - **A share** is `1`, or a fraction such as `2/3` of two whole numbers from 1 to 999999999, with spaces allowed at its ends and around the slash. Any other text, even blank, breaks the rule. Then there's no total, and each such share has a sentence: `Unreadable: "one half" at owners[2].share.`
-- **A repeat** is the same text, exactly as it was lodged. Blank and left-out texts never count.
+- **A repeat** is a text that differs from another only in blanks at its ends, in invisible characters anywhere, or in spellings that Unicode calls canonically equivalent, such as `ā` as one character or two. Capitals, accents and inner spaces still tell texts apart, so `WK1`, `wk1` and `WK 1` aren't repeats. Nor are letters of different alphabets that look alike. The particulars quote the first as it was lodged, and the register is still asked about each as it was lodged. Blank and left-out texts never count.
 
 An empty or left-out list breaks none of these rules. No total is judged if the whole is left out. If some items' areas or shares are left out, those that are given are judged for an excess only, and the particulars end with `Parts that are left out aren't counted.` So to catch every shortfall, declare `required` on the whole and the parts too. An unreadable share breaks its rule whatever is left out. A part that breaks some other rule still counts.
 
@@ -127,7 +127,7 @@ Any other number is refused. A literal such as `places: 13` stops your build. A 
 - A title passes exactly when the lookup says that it exists, spelled as it was lodged.
 - Areas are compared exactly, with an acre of 4,046.8564224 m².
 - `areas_add_up` is broken exactly when the total is further from the whole than any tolerance allows. `shares_add_up` is broken exactly when a share is unreadable or the total isn't one. If some parts are left out, the total is of those that are given, and only an excess breaks either rule. So parts that are already too much never pass. No total is judged if the list is empty or the whole is left out.
-- `no_repeats` is broken exactly when two items have the same text, and it isn't blank.
+- `no_repeats` is broken exactly when any two items have texts that count as the same, and aren't blank. Which texts count as the same, or as blank, is only tested.
 - No area is rounded silently. If one can't be shown exactly, the requisition also has its exact value. That goes for a lodged area, a limit, a total, a whole, a difference and a tolerance.
 
 Those proofs are for a lookup that only computes and can't fail, such as a search of a Set. One that reads a file or a database, or can fail, is only tested. They also say only what's in a notice, and not that `examine` always returns one without a panic.
@@ -142,6 +142,7 @@ These are proved too:
 - Reading any other type of record: its values, its fields' names and order, and the rules declared on them.
 - Reading an area or a share from text, and so which ones are refused or unreadable.
 - Which characters are invisible, and so whether a text is blank and how long it is. The tests try each one in Unicode's tables.
+- Which texts count as the same for `no_repeats`.
 - Every printed figure, apart from the exact value beside a rounded one. That covers its digits, its unit and its number of places, and that a fraction is in lowest terms. The tests compare figures with ones worked out in integers of any size.
 - The rest of a requisition's particulars, such as what was lodged, how a title is quoted, whether a total is called over or short or is said to leave parts out, and which repeats and unreadable shares are listed, and where.
 - That the lookup is asked about each title only once.

@@ -6,13 +6,13 @@ import ./judging { Check, Finding, Repeat, Unreadable, is_acceptable }
 import ./meaning {
   Place, applies, case_of, demands_at, demands_on, field_demands, field_path, item_demands, meets,
   own_demands, has_every_area, total_size, has_unreadable_share, has_every_share, make_one,
-  exceed_one, shares_in, share_in, has_no_repeats, is_repeat, text_in, part_in,
+  exceed_one, shares_in, share_in, has_no_repeats, is_repeat, key_in, text_in, part_in,
 }
 import ./rules { Condition, Range, Rule }
 import ./shares { Fraction, Share }
 import ./totals { Total }
 import ./values { Field, Value }
-import ./visibility { visible_part }
+import ./visibility { likeness_key, visible_part }
 
 // Lists a record's checks in the order of its fields. A field's own rules come in the order that
 // they're declared, and before the rules on anything inside it.
@@ -167,50 +167,51 @@ fn measure_shares(items: [Value], field: Str?) -> Finding? {
   :share_total(Fraction.total_of(shares), is_partial: shares.size < items.size)
 }
 
-// Lists the texts that several items have, in order of first appearance.
+// Lists the texts that several items have, in order of first appearance, as each was first lodged.
 fn find_repeats(items: [Value], field: Str?) -> List<Repeat> {
   from items
   claim result.is_empty() == has_no_repeats(items, field)
 
-  var positions = Map<Str, List<Size>>()
+  var positions = Map<Text, List<Size>>()
   for at, item in items {
-    invariant every text, found in positions {
+    invariant every key, found in positions {
       found.size > 0 and every i, position in found {
         position < at
-          and text_in(items[position], field) == text
+          and key_in(items[position], field) == key
           and (i == 0 or found[i - 1] < position)
       }
     }
 
     invariant every done in 0..at {
-      if text_in(items[done], field) is some(text) {
-        positions.get(text) is some(found) and found.has(done)
+      if key_in(items[done], field) is some(key) {
+        positions.get(key) is some(found) and found.has(done)
       }
     }
 
-    if text_of(item, field) is some(text) { positions.get_or_insert(text, []).push(at) }
+    if text_of(item, field) is some(text) {
+      positions.get_or_insert(likeness_key(text), []).push(at)
+    }
   }
 
   prove every second in 0..items.size {
     every first in 0..second {
-      if text_in(items[first], field) is some(text) and text_in(items[second], field) == text {
-        positions.get(text) is some(found) and found.size > 1
+      if key_in(items[first], field) is some(key) and key_in(items[second], field) == key {
+        positions.get(key) is some(found) and found.size > 1
       }
     }
   }
 
   var repeats = List<Repeat>()
-  for text, found in positions {
+  for key, found in positions {
     invariant every done, its in positions {
-      if repeats.is_empty() and not _rest.has(done) and its.size > 1 {
-        visible_part(done).size == 0
-      }
+      if repeats.is_empty() and not _rest.has(done) and its.size > 1 { done.size == 0 }
     }
 
     invariant repeats.is_empty() or not has_no_repeats(items, field)
 
-    if found.size > 1 and is_given(:text(text)) {
+    if found.size > 1 and not key.is_empty() {
       prove is_repeat(items[found[0]], items[found[1]], field)
+      text = text_of(items[found[0]], field) else panic("an item with a key has a text")
       repeats.push(Repeat { text, positions: found })
     }
   }

@@ -29,7 +29,8 @@ internal type Finding =
 // A text that isn't a share. Its position in the list counts from zero.
 internal data Unreadable { text: Str, position: Size }
 
-// A text that several of a list's items have. Their positions count from zero too.
+// A text that several of a list's items have, as the first spells it. Their positions count from
+// zero too.
 internal data Repeat { text: Str, positions: List<Size> }
 
 // Returns the title numbers that the register has, among those in `checks`. Each is asked about

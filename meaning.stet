@@ -9,7 +9,7 @@ import ./rules { Condition, Range, Rule }
 import ./shares { Share }
 import ./totals { total_rounding_note }
 import ./values { Field, Value }
-import ./visibility { visible_part }
+import ./visibility { likeness_key, visible_part }
 
 // Whether a value meets a rule. `siblings` are the fields of the record that it's in.
 internal spec fn meets(
@@ -152,8 +152,12 @@ internal spec fn has_no_repeats(items: [Value], field: Str?) -> Bool {
 }
 
 internal spec fn is_repeat(first: Value, second: Value, field: Str?) -> Bool {
-  text = text_in(first, field) else return false
-  text_in(second, field) == text and visible_part(text).size > 0
+  key = key_in(first, field) else return false
+  key_in(second, field) == key and key.size > 0
+}
+
+internal spec fn key_in(item: Value, field: Str?) -> Text? {
+  likeness_key(try text_in(item, field))
 }
 
 // A rule doesn't apply if a value that it's about was left out, unless it asks for that value. A

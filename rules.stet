@@ -95,8 +95,9 @@ pub fn shares_add_up(wording: Str, field: Str? = none) -> Rule uses nothing {
   Rule { condition: :shares_add_up(field), wording }
 }
 
-// No two of a list's items have the same text in `field`, exactly as it was lodged. With no field,
-// the items are the texts. Blank and left-out ones never count.
+// No two of a list's items have the same text in `field`. With no field, the items are the texts.
+// Blanks at the ends, invisible characters and canonically equivalent spellings don't tell two
+// apart, but capitals, accents and inner spaces do. Blank and left-out texts never count.
 pub fn no_repeats(wording: Str, field: Str? = none) -> Rule uses nothing {
   Rule { condition: :no_repeats(field), wording }
 }

@@ -23,3 +23,15 @@ internal fn visible_part(text: Str) -> Text {
 
   visible
 }
+
+// Two texts have the same key just if they differ only in blanks at their ends, in hidden
+// characters, or in canonically equivalent spellings. A blank text's key is empty.
+internal fn likeness_key(text: Str) -> Text {
+  // Hidden characters go first, since one between two accents would keep them from being sorted.
+  var visible = ""
+  for c in unicode.trim_where(text, is_blank).chars {
+    if not is_hidden(c) { visible.push_char(c) }
+  }
+
+  unicode.nfd(visible)
+}

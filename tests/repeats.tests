@@ -26,9 +26,14 @@ test "an empty or left-out list has no repeats" {
   expect details(Premises { titles: none }).is_empty()
 }
 
-test "texts that only look alike aren't repeats" {
-  other = each("É1 ", " É1", "é1", "É\u{200b}1", "E\u{301}1", "É01")
-  expect details(Premises { titles: ["É1", other] }).is_empty()
+test "texts that look the same are repeats" {
+  other = each("É1 ", " É1", "É\u{200b}1", "E\u{301}1")
+  expect details(Premises { titles: ["É1", other] })
+    == [`titles: Repeated: "É1" at titles[1], titles[2].`]
+}
+
+test "texts that are only nearly the same aren't" {
+  expect details(Premises { titles: ["É1", each("é1", "É01")] }).is_empty()
 }
 
 test "blank and left-out texts are never repeats" {

@@ -106,6 +106,13 @@ Plan is Checked {
   lots as [no_repeats("List it once.", "title"), areas_add_up("Resurvey.", "whole", "area")]
 }
 
+test "the register is asked about each spelling of a repeated title" {
+  lots = ["A1 ", "A1"].map(title => Lot { title, area: "1 ha" })
+  expect examined(Plan { whole: "2 ha", lots }).requisitions.map(found => found.path)
+    == ["lots", "lots[1].title"]
+  expect Register.has_title.calls.map(call => call.args.number) == ["A1 ", "A1"]
+}
+
 test "a list's rules come in their declared order, and lots with unknown titles still count" {
   lot = Lot { title: "WK9", area: "1 ha" }
   expect "{examined(Plan { whole: "3 ha", lots: [lot, lot] })}" == """
