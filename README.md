@@ -42,6 +42,18 @@ fn main() {
 
 `examine` takes the record, the notice's unit (`:square_metres`, `:hectares` or `:acres`), your title lookup and, if you like, a number of [decimal places](#decimal-places). The lookup may read a database or a file but can't change anything, so it can't make an HTTP request, even a GET. If it fails, `examine` fails with it. To lay a notice out yourself, use `notice.requisitions`, each of which has a `number`, `path`, `wording` and `particulars`. `notice.is_empty()` says that no rule is broken. demo/main.stet is a longer example.
 
+## A register that's kept elsewhere
+```stet
+import registry/requisitions { Checked, Notice, examine }
+import server/db
+
+fn examine_with_database(instrument: any Checked) -> Notice {
+  examine(instrument, :hectares, number => {
+    db.one<Int>("select 1 from title where number = {number}") is not none
+  })
+}
+```
+
 ## Rules
 Each rule takes its wording first. A range includes its limits, and either one may be left out.
 
