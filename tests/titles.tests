@@ -1,6 +1,6 @@
 // Asking the caller's register about title numbers.
 
-import requisitions { Area, Checked, Notice, examine }
+import requisitions { Area, Checked, Notice, examine, title_numbers }
 import requisitions/rules { areas_add_up, each_item, no_repeats, registered_title }
 
 port Register {
@@ -91,6 +91,54 @@ test "a blank that isn't a plain space is shown in a title" {
 
 test "no title takes more than its own line" (number: Text) {
   expect "{examine(Easement { burdened: number }, :acres, _ => false)}".lines().size == 2
+}
+
+test "title numbers are listed once each, in the order of the fields" {
+  expect title_numbers(Easement { burdened: "B2", benefited: ["A1", "B2"] }) == ["B2", "A1"]
+  expect title_numbers(Easement { burdened: none }).is_empty()
+}
+
+// A few spellings, so that a drawn record often names one twice, or two that look alike.
+table Spelling | number: Str {
+  plain        | "A1"
+  padded       | "A1 "
+  lower        | "a1"
+  composed     | "\u{100}1"
+  decomposed   | "A\u{304}1"
+  other        | "B2"
+  blank        | ""
+}
+
+data EasementDraft { burdened: Spelling?, benefited: List<Spelling> }
+
+type Dealing = easement(Easement) | note(Text)
+
+fn dealing_from(draft: EasementDraft?) -> Dealing {
+  easement = draft else return :note("Z8")
+  :easement(Easement {
+    burdened: easement.burdened.map(spelling => "{spelling.number}"),
+    benefited: easement.benefited.map(spelling => "{spelling.number}"),
+  })
+}
+
+test "fetching the titles first gives the notice that looking each one up does" (
+  drafts: List<EasementDraft?>,
+  registered: List<Spelling>,
+) {
+  dealings = drafts.map(dealing_from)
+  Register.titles = Set.of(registered.map(spelling => "{spelling.number}"))
+  numbers = title_numbers(dealings)
+  fetched = Set.of(numbers.filter(number => Register.titles.has(number)))
+  expect examine(dealings, :hectares, number => fetched.has(number)) == examined(dealings)
+  expect Register.has_title.calls.map(call => call.args.number) == numbers
+
+  var named = List<Text>()
+  for draft in drafts.filter_map(draft => draft) {
+    if draft.burdened is some(spelling) { named.push_unique(spelling.number) }
+    for spelling in draft.benefited { named.push_unique(spelling.number) }
+  }
+
+  expect numbers == named
 }
 
 data Lot { title: Text, area: Area }
