@@ -11,7 +11,8 @@ None.
 4. An area is judged and converted exactly, with an acre of 4,046.8564224 square metres.
 5. No area is rounded silently: a rounded figure always has the exact one beside it, with all its
    digits, even in the notice's own unit.
-6. A title number passes only if the register said that it exists, and asking changes nothing.
+6. A title number passes only if the register said that it exists, and asking changes nothing. A
+   caller who fetches the titles first gets the same notice as one who looks each up.
 7. Totals are exact: parts that make up the whole always pass, and a shortfall or excess beyond the
    tolerance never does, however small. If some parts are left out, no shortfall is judged, but
    given parts that already exceed the whole beyond the tolerance never pass.

@@ -40,19 +40,28 @@ fn main() {
    Lodged: 0.9884 acres (rounded; exactly 0.4 ha). Minimum: 1 acre.
 ```
 
-`examine` takes the record, the notice's unit (`:square_metres`, `:hectares` or `:acres`), your title lookup and, if you like, a number of [decimal places](#decimal-places). The lookup may read a database or a file but can't change anything, so it can't make an HTTP request, even a GET. If it fails, `examine` fails with it. To lay a notice out yourself, use `notice.requisitions`, each of which has a `number`, `path`, `wording` and `particulars`. `notice.is_empty()` says that no rule is broken. demo/main.stet is a longer example.
+`examine` takes the record, the notice's unit (`:square_metres`, `:hectares` or `:acres`), your title lookup and, if you like, a number of [decimal places](#decimal-places). The lookup may search what's in memory or read a file, but can't change anything. That rules out every SQL query and HTTP request, even one that only reads, so for those, [fetch the titles first](#a-register-thats-kept-elsewhere). If the lookup fails, `examine` fails with it. To lay a notice out yourself, use `notice.requisitions`, each of which has a `number`, `path`, `wording` and `particulars`. `notice.is_empty()` says that no rule is broken. demo/main.stet is a longer example.
 
 ## A register that's kept elsewhere
+`title_numbers` gives the numbers that `examine` will ask about, each once, as it was lodged, in the order of the fields. Ask your database or web service about those, and let the lookup search its answers.
+
 ```stet
-import registry/requisitions { Checked, Notice, examine }
+import registry/requisitions { Checked, Notice, examine, title_numbers }
 import server/db
 
 fn examine_with_database(instrument: any Checked) -> Notice {
-  examine(instrument, :hectares, number => {
-    db.one<Int>("select 1 from title where number = {number}") is not none
-  })
+  // Postgres refuses a text with a NUL in it, so no title that it holds has one.
+  numbers = title_numbers(instrument).filter(number => not number.contains("\u{0}"))
+  registered = Set.of(db.all<Text>("""
+    select lodged.number from unnest({numbers}::text[]) as lodged (number)
+    where exists (select 1 from title where title.number = lodged.number)
+    """))
+
+  examine(instrument, :hectares, number => registered.has(number))
 }
 ```
+
+Keep each number as it was lodged, as this query does, since that's what the lookup is asked. The notice is then the one that looking each up would give. `title_numbers` goes through the whole record, so it can take as long as `examine` does.
 
 ## Rules
 Each rule takes its wording first. A range includes its limits, and either one may be left out.
@@ -137,12 +146,13 @@ Any other number is refused. A literal such as `places: 13` stops your build. A 
 - Each broken rule gives exactly one requisition, with its field's path and its own wording, in the order of the fields. Nothing else gives one. meaning.stet says what breaks each rule, and how a path is written.
 - The notice is empty exactly when every field, however deeply nested, keeps every rule on it.
 - A title passes exactly when the lookup says that it exists, spelled as it was lodged.
+- `title_numbers` leaves out no title that matters: a lookup that knows the register's answers for just those numbers finds the same broken rules as one that knows the whole register.
 - Areas are compared exactly, with an acre of 4,046.8564224 m².
 - `areas_add_up` is broken exactly when the total is further from the whole than any tolerance allows. `shares_add_up` is broken exactly when a share is unreadable or the total isn't one. If some parts are left out, the total is of those that are given, and only an excess breaks either rule. So parts that are already too much never pass. No total is judged if the list is empty or the whole is left out.
 - `no_repeats` is broken exactly when any two items have texts that count as the same, and aren't blank. Which texts count as the same, or as blank, is only tested.
 - No area is rounded silently. If one can't be shown exactly, the requisition also has its exact value. That goes for a lodged area, a limit, a total, a whole, a difference and a tolerance.
 
-Those proofs are for a lookup that only computes and can't fail, such as a search of a Set. One that reads a file or a database, or can fail, is only tested. They also say only what's in a notice, and not that `examine` always returns one without a panic.
+Those proofs are for a lookup that only computes and can't fail, such as a search of a Set. One that reads a file, or can fail, is only tested. They also say only what's in a notice, and not that `examine` always returns one without a panic.
 
 These are proved too:
 - Requisitions are numbered from one with no gaps, and a notice's text has each one whole, once and in order.
@@ -157,7 +167,8 @@ These are proved too:
 - Which texts count as the same for `no_repeats`.
 - Every printed figure, apart from the exact value beside a rounded one. That covers its digits, its unit and its number of places, and that a fraction is in lowest terms. The tests compare figures with ones worked out in integers of any size.
 - The rest of a requisition's particulars, such as what was lodged, how a title is quoted, whether a total is called over or short or is said to leave parts out, and which repeats and unreadable shares are listed, and where.
-- That the lookup is asked about each title only once.
+- That the lookup is asked about each title only once, and that `title_numbers` gives just those titles, in order.
+- The code above for a SQL database, which is run against Postgres.
 - Refusing a number of places outside 0 to 12.
 - Refusing a rule that doesn't fit its field. `examine` may panic if such a rule ever got past the build.
 

@@ -61,3 +61,26 @@ internal proof fn broken_checks_cover_faults(
     broken_checks_cover_faults(checks[..last], demands[..last], confirmed, title_exists)
   }
 }
+
+// Two lookups that agree on the titles in the checks find the same demands unmet.
+internal proof fn only_checked_titles_matter(
+  checks: [Check],
+  demands: [Demand],
+  one: fn(Str) -> Bool,
+  another: fn(Str) -> Bool,
+) {
+  require cover(checks, demands)
+  require every check in checks {
+    if check.finding is :title(number) { one(number) == another(number) }
+  }
+
+  claim identical(
+    demands.filter(demand => not demand.is_met(one)),
+    demands.filter(demand => not demand.is_met(another)),
+  )
+
+  if checks.size > 0 {
+    last = checks.size - 1
+    only_checked_titles_matter(checks[..last], demands[..last], one, another)
+  }
+}

@@ -33,6 +33,24 @@ internal data Unreadable { text: Str, position: Size }
 // zero too.
 internal data Repeat { text: Str, positions: List<Size> }
 
+// The title numbers in `checks`, each once, in order of first appearance.
+internal fn titles_in(checks: [Check]) -> List<Text> {
+  claim every check in checks {
+    if check.finding is :title(number) { result.has(number) }
+  }
+
+  var numbers = Set<Text>()
+  for at, check in checks {
+    invariant every done in checks[..at] {
+      if done.finding is :title(number) { numbers.has(number) }
+    }
+
+    if check.finding is :title(number) { numbers.add(number) }
+  }
+
+  numbers.keys()
+}
+
 // Returns the title numbers that the register has, among those in `checks`. Each is asked about
 // once, so a notice can't both accept and reject it.
 internal fn confirm_titles<E>(
@@ -47,14 +65,11 @@ internal fn confirm_titles<E>(
     }
   }
 
-  var confirmed = Set<Text>(), denied = Set<Text>()
-  for check in checks {
-    invariant every number in confirmed { title_exists(number) returns true }
-    invariant every number in denied { title_exists(number) returns false }
+  var confirmed = Set<Text>()
+  for number in titles_in(checks) {
+    invariant every found in confirmed { title_exists(found) returns true }
 
-    :title(number) = check.finding else continue
-    if confirmed.has(number) or denied.has(number) { continue }
-    if title_exists(number) { confirmed.add(number) } else { denied.add(number) }
+    if title_exists(number) { confirmed.add(number) }
   }
 
   confirmed

@@ -5,8 +5,8 @@ pub module
 
 import ./area { Places }
 import ./checks { list_checks }
-import ./coverage { broken_checks_cover_faults }
-import ./judging { confirm_titles, write_notice }
+import ./coverage { broken_checks_cover_faults, only_checked_titles_matter }
+import ./judging { confirm_titles, titles_in, write_notice }
 import ./meaning {
   demands_on, faults_in, is_notice_of, named, notes_rounding, notes_total_rounding, total_size,
 }
@@ -26,7 +26,8 @@ pub type Requisition = notice.Requisition
 // number outside 0 to 12 is refused as it is there, even if the notice would have no area.
 //
 // `title_exists` is asked once about each title number, exactly as it was lodged. If it fails, so
-// does this, since a register that can't be reached says nothing about a title.
+// does this, since a register that can't be reached says nothing about a title. It can't run a
+// SQL query or make an HTTP request. For those, fetch the answers to `title_numbers` first.
 pub fn examine<E>(
   instrument: any Checked,
   unit: AreaUnit,
@@ -78,4 +79,39 @@ pub fn examine<E>(
   proof broken_checks_cover_faults(checks, demands_on(record), confirmed, title_exists)
   proof sound_means_no_faults(record, title_exists)
   write_notice(checks, confirmed, unit, places)
+}
+
+// Returns the title numbers that `examine` will ask about, so that a caller can fetch them first
+// from a database or a web service. Each comes once, exactly as it was lodged, in the order of the
+// fields.
+pub fn title_numbers(instrument: any Checked) -> List<Text> uses nothing {
+  // Whatever the register holds, knowing about just these numbers finds the same faults.
+  claim every register: Set<Text> {
+    identical(
+      faults_in(
+        Checked.as_value(instrument),
+        number => result.has(number) and register.has(number),
+      ),
+      faults_in(Checked.as_value(instrument), number => register.has(number)),
+    )
+  }
+
+  record = Checked.as_value(instrument)
+  checks = list_checks(record)
+  numbers = titles_in(checks)
+  prove every register: Set<Text> {
+    identical(
+      faults_in(record, number => numbers.has(number) and register.has(number)),
+      faults_in(record, number => register.has(number)),
+    )
+  } by {
+    only_checked_titles_matter(
+      checks,
+      demands_on(record),
+      number => numbers.has(number) and register.has(number),
+      number => register.has(number),
+    )
+  }
+
+  numbers
 }

@@ -57,6 +57,12 @@ fn unknown_titles(burdened: Str, take benefited: List<Text>) -> List<Text> {
 
 test "each title that the table lacks is faulted, wherever it's named" {
   expect unknown_titles("B2", ["A1", "B2"]) == ["burdened", "benefited[2]"]
+  expect unknown_titles("A1", []).is_empty()
+}
+
+test "an odd title is only unknown, and doesn't upset the query" {
+  odd: List<Text> = ["A1 ", "a1", "", "NULL", "A1\u{0}", `A1","'\`]
+  expect unknown_titles("A1", odd) == List.filled_by(odd.size, at => "benefited[{at + 1}]")
 }
 STET
 
