@@ -1,6 +1,7 @@
 // What counts as given, for each type that a field can have.
 
 import requisitions { Area, Checked }
+import time { Timestamp }
 import requisitions/rules { required }
 import ./helpers { day, faulted }
 
@@ -36,4 +37,26 @@ test "text is given, whether it's owned or borrowed" {
   text: Str = each("x", " x ", "\u{200b}0")
   expect_given<Str>(text)
   expect_given<Text>(text)
+}
+
+data Transfer { lodged_at: Timestamp?, plan_link: Url?, scan_file: Path? }
+
+Transfer is Checked {
+  may read
+  lodged_at as [required("State when it was lodged.")]
+  plan_link as [required("Link to the plan.")]
+  scan_file as [required("Attach the scan.")]
+}
+
+test "a timestamp, a web address and a file path can be required" {
+  expect faulted(Transfer { lodged_at: none, plan_link: none, scan_file: none })
+    == ["lodged_at", "plan_link", "scan_file"]
+
+  transfer = Transfer {
+    lodged_at: Timestamp.parse("2027-01-07T09:30:00Z"),
+    plan_link: "https://example.org/plans/1",
+    scan_file: "scans/1.pdf",
+  }
+
+  expect faulted(transfer).is_empty()
 }
