@@ -39,6 +39,27 @@ Plan is Checked { lots as [rules.areas_add_up("Resurvey.", whole: "whole", field
 fn main() { _ = examine(Plan { whole: "3 ha", lots: [] }, :acres, _ => true) }
 END
 
+# A type that can't be looked into stops the build, so that no rule on it or inside it is lost.
+for type in 'Map<Text, Party>' 'Set<Party>' 'Deque<Party>' 'Heap<Party>' json.Value 'fn() -> Party'
+do
+  for holder in "data Holder { it: List<($type)?> }" "type Holder = held(it: $type) | nothing"; do
+    refuses 'unmet-trait: This needs `Checked`' <<END
+import json
+data Party { name: Text }
+Party is Checked { name as [rules.required("Name the party.")] }
+$holder
+fn main() { _ = examine(List<Holder>(), :acres, _ => true) }
+END
+  done
+done
+
+# Nor can a rule be lost by skipping its field.
+refuses 'has no field or case called `notes`' <<'END'
+data Caveat { notes: Map<Text, Text>? }
+Caveat is Checked { notes as [rules.required("Add a note.")]; skip notes }
+fn main() { _ = examine(Caveat { notes: none }, :acres, _ => true) }
+END
+
 refuses "\"1,5 ha\" isn't an area" <<'END'
 fn main() { _ = rules.area_range("Resurvey.", at_least: "1,5 ha") }
 END

@@ -39,6 +39,59 @@ test "text is given, whether it's owned or borrowed" {
   expect_given<Text>(text)
 }
 
+type Money = Decimal(2)
+type Link = distinct Url
+
+// The value is also given inside each thing that can hold it.
+fn expect_given_anywhere<T: Checked + Copy + Owned>(take value: T) {
+  expect_given(value)
+  expect_given<List<T>>([value])
+  expect_given((value, value))
+  expect_given(Box.of(value))
+  expect_given(Frozen.of(value))
+  expect_given(Form<T> { it: value })
+}
+
+test "each type that has nothing inside it to check is given, whatever it holds" (
+  numbers: (i8, i16, i32, i128, u8, u16, u32, u64, F32, F64, Money),
+  letter: Char,
+  times: (Moment, Duration),
+) {
+  expect_given_anywhere(numbers)
+  expect_given_anywhere(letter)
+  expect_given_anywhere(times.0)
+  expect_given_anywhere(times.1)
+  expect_given_anywhere(Timestamp.of(times.0))
+
+  // A name of ".." makes an address or a path invalid, but it's still given.
+  name = each("1.pdf", "..")
+  link: Url = "/plans/{name}"
+  expect_given_anywhere(link)
+  expect_given_anywhere(Link(link))
+  expect_given_anywhere<Path>("scans/{name}")
+}
+
+// This is README.md's way to require what can't be checked, and to have it in a variant's case.
+data Details { entries: Map<Text, Text> }
+type Instrument = caveat(title: Text) | general(details: Details?)
+
+Details is Checked {
+  may read
+  skip entries
+}
+
+Instrument is Checked {
+  may read
+  caveat as [required("Quote the title.")]
+  general as [required("Give the details.")]
+}
+
+test "a Map can be in a case, and be required, inside a record that skips it" {
+  expect faulted(Instrument.caveat("")) == ["title"]
+  expect faulted(Instrument.general(none)) == ["details"]
+  expect faulted(Instrument.general(Details { entries: Map() })).is_empty()
+}
+
 data Transfer { lodged_at: Timestamp?, plan_link: Url?, scan_file: Path? }
 
 Transfer is Checked {
