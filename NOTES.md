@@ -23,12 +23,15 @@ None.
 11. With a number of places, each area's figure has exactly that many. It's the nearest such figure
     to the exact area, and a half goes up.
 12. With no number of places, a figure has every digit if its decimal ends, and four places if not.
+13. No declared rule is ever passed over silently, whatever type of field it's on or inside. A type
+    that can't be checked stops the build, unless the caller skips its field.
 
 ## Other rules that a user would notice
 - A path counts a list's items from one, so `parties[2]` is the second party.
 - A field's rules are reported in the order that they're declared, before anything inside the field.
 - An optional field that's left out breaks only `required` and `includes`, and the rules inside it
   don't apply. A date that's left out puts no limit on another.
+- A web address or a file path meets `required` even if it's invalid or leads nowhere.
 - Blank text is judged by every rule on it, so it can break both `required` and `length`.
 - Text is blank if it has only spaces, blank braille cells, and control or other invisible characters.
 - A length counts the characters that a reader sees, and each space or line break between them.

@@ -68,7 +68,7 @@ Each rule takes its wording first. A range includes its limits, and either one m
 
 | Rule | For | What it asks |
 |-|-|-|
-| `required(wording)` | any field | It isn't none, blank text or an empty list. |
+| `required(wording)` | any field that [can be checked](#types-that-can-be-checked) | It isn't none, blank text or an empty list. |
 | `includes(wording, field, value)` | a list of records | Some item's `field` is `value`, such as a party whose `"role"` is `"lessor"`. |
 | `count(wording, at_least, at_most)` | a list | It has that many items. |
 | `length(wording, at_least, at_most)` | text | It has that many characters. |
@@ -83,7 +83,30 @@ Each rule takes its wording first. A range includes its limits, and either one m
 
 A rule that doesn't fit its field, such as `length` on a date, stops your build at that field. Don't write these rules as a type's `where`, since a faulty instrument then couldn't be held in order to be examined.
 
-Records, variants, optionals and lists can nest freely, and a variant's case that holds one value can have rules too. A Map or a Set can't be checked, so leave such a field out with `skip`. Time and memory grow with the square of the depth of nesting, which matters from a few thousand levels. JSON stops at 100 by default.
+## Types that can be checked
+A field can be text, an `Area` or a `time.Date`. It can also be a number, a Bool, a Char, a `time.Timestamp`, a `Moment`, a `Duration`, a `Url` or a `Path`. Those take only `required`, and meet it whenever they're given.
+
+Records, tuples, variants, optionals, lists, distinct types, `Box` and `Frozen` can nest freely, and a variant's case that holds one value can have rules too. Time and memory grow with the square of the depth of nesting, which matters from a few thousand levels. JSON stops at 100 by default.
+
+A `Map`, a `Set`, a `Deque`, a `Heap`, a `json.Value` and a stored function can't be checked. Nor can any other type that keeps its fields private, unless its own module has a line for `Checked`. Such a field stops your build, so no rule on it or inside it is passed over. Do one of these instead:
+- **To check what's in it,** hold that in a list, such as a list of records in place of a Map.
+- **To leave it unchecked,** name it after `skip` in its record's line. A skipped field can't have rules, and none inside it is judged.
+- **To require it, or to have it in a variant's case,** where `skip` doesn't work, put it in a record of its own that skips it. That record meets `required` whenever it's given, even if its Map is empty.
+
+```stet
+data Details { entries: Map<Text, Text> }
+type Instrument = caveat(title: Text) | general(details: Details?)
+
+Details is Checked {
+  may read
+  skip entries
+}
+
+Instrument is Checked {
+  may read
+  general as [rules.required("Give the details.")]
+}
+```
 
 ## Parts and wholes
 `areas_add_up`, `shares_add_up` and `no_repeats` each name a `field` of the list's items, or none if the items are themselves the values. A missing field, or one of the wrong kind, stops your build. A broken rule gives one requisition, at the list's path.
@@ -170,6 +193,7 @@ These are proved too:
 - That the lookup is asked about each title only once, and that `title_numbers` gives just those titles, in order.
 - The code above for a SQL database, which is run against Postgres.
 - Refusing a number of places outside 0 to 12.
+- Refusing a field whose type can't be checked.
 - Refusing a rule that doesn't fit its field. `examine` may panic if such a rule ever got past the build.
 
 The compiler checks that a lookup changes nothing, though it may log or print. It can't check code in another language, so if your lookup calls some through a port that's marked `readonly`, it trusts the mark.

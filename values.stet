@@ -1,6 +1,6 @@
 // Turns a record of any type into a tree of plain values, with the rules declared on each field.
 
-import time { Date }
+import time { Date, Timestamp }
 import type_parts { Array, Optional, Refused, Slice }
 import ./area { Area }
 import ./declarations { Declared, Kind, refuse_mistakes }
@@ -199,3 +199,6 @@ F32 is Opaque
 F64 is Opaque
 Duration is Opaque
 Moment is Opaque
+Timestamp is Opaque
+Url is Opaque
+Path is Opaque

@@ -1,4 +1,3 @@
-import time
 import ./checks { list_checks }
 import ./rules {
   area_range, areas_add_up, count, date_range, each_item, includes, length, no_repeats, not_after,
@@ -296,7 +295,7 @@ test "every rule that the build accepts is judged" {
   expect accepted_rules(new_year) == 4
   expect accepted_rules(area) == 2
   expect accepted_rules(7) == 1
-  expect accepted_rules(time.Timestamp.from_nanos(0)) == 1
+  expect accepted_rules(Timestamp.from_nanos(0)) == 1
   expect accepted_rules<Url>("/plans/1") == 1
   expect accepted_rules<Path>("scans/1.pdf") == 1
   expect accepted_rules(Role.lessor) == 1
