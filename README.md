@@ -88,6 +88,8 @@ A field can be text, an `Area` or a `time.Date`. It can also be a number, a Bool
 
 Records, tuples, variants, optionals, lists, distinct types, `Box` and `Frozen` can nest freely, and a variant's case that holds one value can have rules too. Time and memory grow with the square of the depth of nesting, which matters from a few thousand levels. JSON stops at 100 by default.
 
+A list of bytes, such as a scanned plan, takes no memory or time for each byte, and has the rules that any list has. So does a list of numbers, or of the other types above that take only `required`, unless its items are optional.
+
 A `Map`, a `Set`, a `Deque`, a `Heap`, a `json.Value` and a stored function can't be checked. Nor can any other type that keeps its fields private, unless its own module has a line for `Checked`. Such a field stops your build, so no rule on it or inside it is passed over. Do one of these instead:
 - **To check what's in it,** hold that in a list, such as a list of records in place of a Map.
 - **To leave it unchecked,** name it after `skip` in its record's line. A skipped field can't have rules, and none inside it is judged.
@@ -181,7 +183,7 @@ These are proved too:
 - Requisitions are numbered from one with no gaps, and a notice's text has each one whole, once and in order.
 - `text_in` ends with the exact area, in the unit that it was written in, when it can't show that area exactly, and only then.
 - The arithmetic that converts an area never overflows. Its answer is exact, or else the nearest in its last place, with a half going up. With no number of places, it only rounds into acres from another unit. Printing that answer is only tested.
-- Each of the four sample instruments in demo/proved.stet gets an empty notice exactly when it's in order, whatever its fields hold. Those proofs include reading the record.
+- Each of the five sample instruments in demo/proved.stet gets an empty notice exactly when it's in order, whatever its fields hold. Those proofs include reading the record.
 
 ## What's only tested
 - Reading any other type of record: its values, its fields' names and order, and the rules declared on them.
@@ -193,6 +195,7 @@ These are proved too:
 - That the lookup is asked about each title only once, and that `title_numbers` gives just those titles, in order.
 - The code above for a SQL database, which is run against Postgres.
 - Refusing a number of places outside 0 to 12.
+- That a list of bytes takes no memory for each byte, and gets the notice that it would if each were looked at.
 - Refusing a field whose type can't be checked.
 - Refusing a rule that doesn't fit its field. `examine` may panic if such a rule ever got past the build.
 

@@ -53,7 +53,7 @@ fn checks_at(path: Str, value: Value, scope: Scope) -> List<Check> {
       inner = Scope { rules: field.rules, siblings: fields }
       checks.append(checks_at(path_to_field(path, value, fields, at), field.value, inner))
     }
-    :absent | :text(_) | :date(_) | :area(_) | :other => {}
+    :absent | :text(_) | :date(_) | :area(_) | :other | :others(_) => {}
   }
 
   checks
@@ -96,6 +96,7 @@ fn measure(condition: Condition, value: Value, siblings: [Field]) -> Finding? {
       :presence(items.any(item => has_field(item, name, wanted)))
     (:length(range), :text(text)) => :length(unicode.grapheme_count(visible_part(text)), range)
     (:count(range), :list(items)) => :count(items.size, range)
+    (:count(range), :others(count)) => :count(count, range)
     (:date(range), :date(date)) => :date(date, range)
     (:not_before(name), :date(date)) => {
       :date(other) = value_named(siblings, name) else return none
@@ -263,6 +264,7 @@ fn is_given(value: Value) -> Bool {
     :absent => false
     :text(text) => not visible_part(text).is_empty()
     :list(items) => not items.is_empty()
+    :others(count) => count > 0
     :date(_) | :area(_) | :record(_) | :choice(_, _) | :other => true
   }
 }

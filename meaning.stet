@@ -22,9 +22,11 @@ internal spec fn meets(
     (:required | :includes(_, _), :absent) => false
     (:required, :text(text)) => visible_part(text).size > 0
     (:required, :list(items)) => items.size > 0
+    (:required, :others(count)) => count > 0
     (:includes(name, wanted), :list(items)) => any item in items { plays(item, name, wanted) }
     (:length(range), :text(text)) => is_within(unicode.grapheme_count(visible_part(text)), range)
     (:count(range), :list(items)) => is_within(items.size, range)
+    (:count(range), :others(count)) => is_within(count, range)
     (:date(range), :date(date)) => (range.low else date) <= date <= (range.high else date)
     (:not_before(name), :date(date)) => (date_named(siblings, name) else date) <= date
     (:not_after(name), :date(date)) => date <= (date_named(siblings, name) else date)
@@ -146,6 +148,8 @@ internal spec fn total_denominator(shares: [Share]) -> Int {
 }
 
 internal spec fn has_no_repeats(items: [Value], field: Str?) -> Bool {
+  opaque  // Proofs about every kind of rule stall if they look into how texts are compared.
+
   every second in 0..items.size {
     every first in 0..second { not is_repeat(items[first], items[second], field) }
   }
@@ -156,8 +160,11 @@ internal spec fn is_repeat(first: Value, second: Value, field: Str?) -> Bool {
   key_in(second, field) == key and key.size > 0
 }
 
+// The test of `returns` gives this a value for every item, which proofs about it need. If there's
+// ever no key, `examine` doesn't return either.
 internal spec fn key_in(item: Value, field: Str?) -> Text? {
-  likeness_key(try text_in(item, field))
+  text = try text_in(item, field)
+  if likeness_key(text) returns _ { likeness_key(text) } else { none }
 }
 
 // A rule doesn't apply if a value that it's about was left out, unless it asks for that value. A
@@ -255,7 +262,7 @@ internal spec fn demands_at(value: Value, place: Place) -> [Demand] {
     :list(items) => item_demands(items, items.size, place)
     :record(fields) => field_demands(fields, fields.size, place.path, none)
     :choice(case_name, fields) => field_demands(fields, fields.size, place.path, case_name)
-    :absent | :text(_) | :date(_) | :area(_) | :other => []
+    :absent | :text(_) | :date(_) | :area(_) | :other | :others(_) => []
   }
 }
 

@@ -17,6 +17,9 @@ internal type Value =
   | choice(Str, List<Field>)
   // Something that's given, and that no rule looks into, such as a number.
   | other
+  // A list of such things, as a scan is of bytes. No rule can fault one, so only their number is
+  // kept.
+  | others(count: Size)
 
 // The values of a tuple or a case may have no names.
 internal data Field { name: Str, rules: [Rule], value: Value }
@@ -32,6 +35,9 @@ pub trait Checked reads {
 
   // A record may hold others of its own type, so this lists fields only `levels` records deep.
   internal kind(levels: Size) -> Kind uses nothing
+
+  // Whether every value of the type is `:other`. An optional's isn't, since it may be left out.
+  internal is_opaque() -> Bool uses nothing { false }
 }
 
 // Naming one of these for a type stops the build if its rules are wrongly declared.
@@ -124,6 +130,11 @@ every wrapper of Checked is Checked {
     for _<F> in Self { return F.kind(levels) }
     panic("a wrapper has one part")
   }
+
+  fn is_opaque() -> Bool {
+    for _<F> in Self { return F.is_opaque() }
+    panic("a wrapper has one part")
+  }
 }
 
 Optional<T: Checked> is Checked {
@@ -149,7 +160,9 @@ Array<T: Checked, n> is Checked {
   fn kind(levels: Size) -> Kind { :list(T.kind(levels)) }
 }
 
-fn list_of(items: [any Checked]) -> Value { :list(items.map(item => Checked.as_value(item))) }
+fn list_of<T: Checked>(items: [T]) -> Value {
+  if T.is_opaque() { :others(items.size) } else { :list(items.map(item => Checked.as_value(item))) }
+}
 
 Text is Checked {
   fn as_value(self) -> Value { :text(self) }
@@ -177,11 +190,13 @@ trait Opaque {}
 every Decimal is Checked {
   fn as_value(self) -> Value { :other }
   fn kind(_: Size) -> Kind { :other }
+  fn is_opaque() -> Bool { true }
 }
 
 every Opaque is Checked {
   fn as_value(self) -> Value { :other }
   fn kind(_: Size) -> Kind { :other }
+  fn is_opaque() -> Bool { true }
 }
 
 Bool is Opaque

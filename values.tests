@@ -300,6 +300,8 @@ test "every rule that the build accepts is judged" {
   expect accepted_rules<Path>("scans/1.pdf") == 1
   expect accepted_rules(Role.lessor) == 1
   expect accepted_rules(party) == 1
+  expect accepted_rules<List<u8?>>([some(7)]) == 3
+  expect accepted_rules<List<List<u8>>>([[7]]) == 4
   expect accepted_rules<List<Text>>(["x"]) == 7
   expect accepted_rules<List<Playing<Text>>>([Playing { role: "1", understudies: [] }]) == 6
   expect accepted_rules<[Date]>([new_year]) == 6

@@ -1,4 +1,4 @@
-// Proves, as a caller could, that four instruments each pass exactly when they're in order.
+// Proves, as a caller could, that five instruments each pass exactly when they're in order.
 //
 // `examine`'s own claims start from the values and rules that were read from a record. These start
 // from a record's own fields, so they also cover reading it, and the functions that make its rules.
@@ -80,4 +80,17 @@ pub fn land_passes(land: Land) -> Bool {
   claim result == not (land is :part(area) and acre.is_smaller_than(area))
 
   examine(land, :acres, _ => false).is_empty()
+}
+
+data Plan { scan: List<u8> }
+
+Plan is Checked {
+  may read
+  scan as [required("Attach it."), count("Too large.", at_most: 10_000_000)]
+}
+
+pub fn plan_passes(plan: Plan) -> Bool {
+  claim result == (1 <= plan.scan.size <= 10_000_000)
+
+  examine(plan, :acres, _ => false).is_empty()
 }
