@@ -1,7 +1,7 @@
 // Examines an instrument far larger than any real one, to catch work that grows faster than it
 // does.
 
-import requisitions { Area, Checked, examine }
+import requisitions { Area, Checked, examine, title_numbers }
 import requisitions/rules
 
 const party_count = 100_000
@@ -34,5 +34,9 @@ fn main() {
   share = "Lodged: 2.471053814672 acres (rounded; exactly 1 ha). Minimum: 100.000000000000 acres."
   if to_places.count(share) != party_count {
     panic("the notice starts {to_places.first_bytes(400)}")
+  }
+
+  if title_numbers(transfer) != parties.map(party => party.title) {
+    panic("the title numbers aren't the parties' titles")
   }
 }

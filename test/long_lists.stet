@@ -5,7 +5,7 @@ import requisitions/rules
 
 const lot_count = 100_000
 
-data Lot { title: Text, area: Area, share: Text }
+data Lot { title: Text, area: Area?, share: Text? }
 data Plan { whole: Area, lots: List<Lot> }
 
 Plan is Checked {
@@ -44,6 +44,17 @@ fn main() {
     "Total: 40,468.564224 ha. Whole: 1 ha. Over by: 40,467.564224 ha.",
     "Total: 100000/999999999. Short by: 999899999/999999999.",
     "Repeated: \"T\" at {sentences(lot_count, ", ", n => "lots[{n}].title")}.",
+  ])
+
+  first_left_out = particulars("1 ha", at => match at {
+    0 => Lot { title: "T\u{101}", area: none, share: none }
+    else => Lot { title: " T\u{200b}a\u{304} ", area: "1 m²", share: "1/3" }
+  })
+
+  require_same(first_left_out, [
+    "Total: 9.9999 ha. Whole: 1 ha. Over by: 8.9999 ha. Parts that are left out aren't counted.",
+    "Total: 33333. Over by: 33332. Parts that are left out aren't counted.",
+    "Repeated: \"T\u{101}\" at {sentences(lot_count, ", ", n => "lots[{n}].title")}.",
   ])
 
   largest: Area = "999,999,999,999,999.999999999999 ha"
