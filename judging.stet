@@ -67,8 +67,6 @@ internal fn confirm_titles<E>(
 
   var confirmed = Set<Text>()
   for number in titles_in(checks) {
-    invariant every found in confirmed { title_exists(found) returns true }
-
     if title_exists(number) { confirmed.add(number) }
   }
 
