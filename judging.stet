@@ -133,11 +133,10 @@ internal spec fn is_acceptable(finding: Finding, confirmed: Set<Text>) -> Bool {
       (range.low else area).true_size() <= area.true_size() <= (range.high else area).true_size()
     }
     :title(number) => confirmed.has(number)
-    :area_total(total, whole, tolerance, is_partial) => not is_over(
-      total.true_size(),
-      whole,
-      tolerance,
-    ) and (is_partial or not is_short(total.true_size(), whole, tolerance))
+    :area_total(total, whole, tolerance, is_partial) => {
+      size = total.true_size()
+      not is_over(size, whole, tolerance) and (is_partial or not is_short(size, whole, tolerance))
+    }
     :share_total(total, is_partial) => total.is_one() or (is_partial and not total.is_over_one())
     :unreadable(_, _) => false
     :repeats(repeats, _) => repeats.size == 0
@@ -153,13 +152,13 @@ fn is_broken(finding: Finding, confirmed: Set<Text>) -> Bool {
     :date(date, range) => is_outside(date, range, (a, b) => a < b)
     :area(area, range) => is_outside(area, range, (a, b) => a.is_smaller_than(b))
     :title(number) => not confirmed.has(number)
-    :area_total(total, whole, tolerance, is_partial) => total.distance_from(whole)
-        .exceeds(tolerance else "0 m²")
-      and (total.exceeds(whole) or not is_partial)
-    :share_total(total, is_partial) => if is_partial {
-      total.compare_with_one() > 0
-    } else {
-      total.compare_with_one() != 0
+    :area_total(total, whole, tolerance, is_partial) => {
+      is_out = total.distance_from(whole).exceeds(tolerance else "0 m²")
+      is_out and (total.exceeds(whole) or not is_partial)
+    }
+    :share_total(total, is_partial) => {
+      order = total.compare_with_one()
+      order > 0 or (order < 0 and not is_partial)
     }
     :unreadable(_, _) => true
     :repeats(repeats, _) => not repeats.is_empty()
