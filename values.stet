@@ -44,7 +44,7 @@ pub trait Checked reads {
 const sound_fields<R: record of Checked>: Bool = has_sound_fields<R>()
 const sound_cases<V: variant of Checked>: Bool = has_sound_cases<V>()
 
-fn has_sound_fields<R: record of Checked>() -> Bool fails Refused {
+internal fn has_sound_fields<R: record of Checked>() -> Bool fails Refused {
   var fields = List<Declared>()
   for part<F> in R {
     rules = part.note else []
@@ -55,7 +55,7 @@ fn has_sound_fields<R: record of Checked>() -> Bool fails Refused {
   true
 }
 
-fn has_sound_cases<V: variant of Checked>() -> Bool fails Refused {
+internal fn has_sound_cases<V: variant of Checked>() -> Bool fails Refused {
   for case in V {
     rules = case.note else []
     if case.size != 1 and not rules.is_empty() {

@@ -1,9 +1,14 @@
+// Mistakes in how rules are declared, which stop a caller's build.
+
+import time { Date, Timestamp }
+import ./area { Area }
 import ./checks { list_checks }
 import ./rules {
   area_range, areas_add_up, count, date_range, each_item, includes, length, no_repeats, not_after,
   not_before, registered_title, required, shares_add_up,
 }
 import ./tests/helpers { blank_characters }
+import ./values { Checked, Field, Value, has_sound_cases, has_sound_fields }
 
 // These types are never examined, which would stop the tests from being built.
 
