@@ -50,6 +50,14 @@ test "no total is judged if the list is empty, or if it or the whole is left out
   expect details(Exact { whole: none, parts: ["2 ha"] }).is_empty()
 }
 
+test "parts that are already over the whole break the rule, though another is left out" {
+  parts: List<Area?> = ["1.5 ha", "1.5 ha", none]
+  expect details(Exact { whole: "2 ha", parts })
+    == ["parts: Total: 3 ha. Whole: 2 ha. Over by: 1 ha. Parts that are left out aren't counted."]
+  expect details(Exact { whole: none, parts }).is_empty()
+  expect faults(Exact { whole: "1 ha", parts: ["2 ha", none] }) == ["parts: Resurvey."]
+}
+
 data Lot { area: Area?, frontage: Area = "9 ha" }
 data Plan { lots: List<Lot?>, whole: Area = "3 ha" }
 
@@ -63,65 +71,33 @@ Plan is Checked {
   lots as [areas_add_up("Resurvey.", whole: "whole", field: "area", tolerance: "1 m²")]
 }
 
-fn with_second_lot(area: Area?) -> Plan { Plan { lots: [Lot { area: "1.5 ha" }, Lot { area }] } }
+fn plan_of(areas: [Area?], whole: Area = "3 ha") -> Plan {
+  Plan { lots: areas.map(area => some(Lot { area })), whole }
+}
 
 test "a declared tolerance is in the particulars" {
-  expect details(with_second_lot("14,000 m²"))
+  expect details(plan_of(["1.5 ha", "14,000 m²"]))
     == ["lots: Total: 2.9 ha. Whole: 3 ha. Short by: 0.1 ha. Tolerance: 0.0001 ha."]
-  expect details(with_second_lot("14,000 m²"), :acres)[0]
+  expect details(plan_of(["1.5 ha", "14,000 m²"]), :acres)[0]
     .ends_with(" Tolerance: 0.0002 acres (rounded; exactly 1 m²).")
 }
 
 test "a total may be out by the tolerance, and no more" {
-  expect faults(with_second_lot("14,999 m²")).is_empty()
-  expect faults(with_second_lot("15,001 m²")).is_empty()
-  expect faults(with_second_lot("14,998.999999999999 m²")) == ["lots: Resurvey."]
-  expect faults(with_second_lot("15,001.000000000001 m²")) == ["lots: Resurvey."]
+  expect faults(plan_of(["1.5 ha", "14,999 m²"])).is_empty()
+  expect faults(plan_of(["1.5 ha", "15,001 m²"])).is_empty()
+  expect faults(plan_of(["1.5 ha", "14,998.999999999999 m²"])) == ["lots: Resurvey."]
+  expect faults(plan_of(["1.5 ha", "15,001.000000000001 m²"])) == ["lots: Resurvey."]
 }
 
 test "no shortfall is judged if a lot or its area is left out" {
-  expect faults(with_second_lot(none)).is_empty()
+  expect faults(plan_of(["1.5 ha", none])).is_empty()
   expect faults(Plan { lots: [none, Lot { area: "1 ha" }] }).is_empty()
 }
 
-test "a lot that breaks another rule still counts" {
-  expect faults(Plan { lots: [Lot { area: "0.5 ha" }, Lot { area: "2.5 ha" }] })
-    == ["lots[2].area: Too large."]
-  expect faults(with_second_lot("3 ha")) == ["lots: Resurvey.", "lots[2].area: Too large."]
-}
-
-data Scheme { whole: Area, options: List<List<Area>>, stages: List<Scheme> = [] }
-
-Scheme is Checked {
-  may read
-  options as [each_item(areas_add_up("Resurvey.", whole: "whole", tolerance: "0 acres"))]
-}
-
-test "each list in a list of lists is compared with the whole in its own record" {
-  stage = Scheme { whole: "1 ha", options: [["1 ha"], ["2 ha"]] }
-  scheme = Scheme { whole: "2 ha", options: [["1 ha", "1 ha"], [], ["1 ha"]], stages: [stage] }
-  expect details(scheme) == [
-    "options[3]: Total: 1 ha. Whole: 2 ha. Short by: 1 ha. Tolerance: 0 ha.",
-    "stages[1].options[2]: Total: 2 ha. Whole: 1 ha. Over by: 1 ha. Tolerance: 0 ha.",
-  ]
-}
-
-test "parts that are already over the whole break the rule, though another is left out" {
-  parts: List<Area?> = ["1.5 ha", "1.5 ha", none]
-  expect details(Exact { whole: "2 ha", parts })
-    == ["parts: Total: 3 ha. Whole: 2 ha. Over by: 1 ha. Parts that are left out aren't counted."]
-  expect details(Exact { whole: none, parts }).is_empty()
-  expect faults(Exact { whole: "1 ha", parts: ["2 ha", none] }) == ["parts: Resurvey."]
-}
-
-fn in_two_hectares(areas: [Area?]) -> Plan {
-  Plan { whole: "2 ha", lots: areas.map(area => some(Lot { area })) }
-}
-
 test "with a lot left out, only an excess beyond the tolerance breaks the rule" {
-  expect details(in_two_hectares([none, "1.5 ha", "0.5001 ha"])).is_empty()
-  expect details(in_two_hectares([none, "1 ha"])).is_empty()
-  expect details(in_two_hectares([none, "1.5 ha", "0.5002 ha"]), :hectares, places: 2) == [
+  expect details(plan_of([none, "1.5 ha", "0.5001 ha"], whole: "2 ha")).is_empty()
+  expect details(plan_of([none, "1 ha"], whole: "2 ha")).is_empty()
+  expect details(plan_of([none, "1.5 ha", "0.5002 ha"], whole: "2 ha"), :hectares, places: 2) == [
     "lots: Total: 2.00 ha (rounded; exactly 20,002 m²). Whole: 2.00 ha."
       + " Over by: 0.00 ha (rounded; exactly 2 m²). Tolerance: 0.00 ha (rounded; exactly 1 m²)."
       + " Parts that are left out aren't counted.",
@@ -153,4 +129,25 @@ test "a list passes exactly when some areas for the lots that lack one would mak
     expect faults(Plan { lots, whole: square_metres(whole) }).is_empty()
       == (can_add_up or lots.is_empty())
   }
+}
+
+test "a lot that breaks another rule still counts" {
+  expect faults(plan_of(["0.5 ha", "2.5 ha"])) == ["lots[2].area: Too large."]
+  expect faults(plan_of(["1.5 ha", "3 ha"])) == ["lots: Resurvey.", "lots[2].area: Too large."]
+}
+
+data Scheme { whole: Area, options: List<List<Area>>, stages: List<Scheme> = [] }
+
+Scheme is Checked {
+  may read
+  options as [each_item(areas_add_up("Resurvey.", whole: "whole", tolerance: "0 acres"))]
+}
+
+test "each list in a list of lists is compared with the whole in its own record" {
+  stage = Scheme { whole: "1 ha", options: [["1 ha"], ["2 ha"]] }
+  scheme = Scheme { whole: "2 ha", options: [["1 ha", "1 ha"], [], ["1 ha"]], stages: [stage] }
+  expect details(scheme) == [
+    "options[3]: Total: 1 ha. Whole: 2 ha. Short by: 1 ha. Tolerance: 0 ha.",
+    "stages[1].options[2]: Total: 2 ha. Whole: 1 ha. Over by: 1 ha. Tolerance: 0 ha.",
+  ]
 }

@@ -32,6 +32,11 @@ test "texts that look the same are repeats" {
     == [`titles: Repeated: "É1" at titles[1], titles[2].`]
 }
 
+test "an accent that's a separate character doesn't hide a repeat" {
+  expect details(Premises { titles: ["T\u{101}ne", "Tane", "Ta\u{304}ne"] })
+    == ["titles: Repeated: \"T\u{101}ne\" at titles[1], titles[3]."]
+}
+
 test "texts that are only nearly the same aren't" {
   expect details(Premises { titles: ["É1", each("é1", "É01")] }).is_empty()
 }
@@ -53,6 +58,14 @@ data Plan { lots: List<Lot?> }
 Plan is Checked {
   may read
   lots as [no_repeats("List each title once.", field: "title")]
+}
+
+fn plan_of(titles: [Str]) -> Plan { Plan { lots: titles.map(title => some(Lot { title })) } }
+
+test "a blank at an end, or an invisible character, doesn't hide a repeat" {
+  expect details(plan_of(["WK1 ", "WK2", "WK1", "W\u{200b}K1"]))
+    == [`lots: Repeated: "WK1 " at lots[1].title, lots[3].title, lots[4].title.`]
+  expect details(plan_of(["WK1", "wk1", "WK 1"])).is_empty()
 }
 
 type Few = Int where 0 <= it <= 5
@@ -102,24 +115,4 @@ Land is Checked {
 
 test "a case's list can have the rule" {
   expect details(Land.titles(["A", "A"])) == [`titles: Repeated: "A" at titles[1], titles[2].`]
-}
-
-test "a blank at an end, or an invisible character, doesn't hide a repeat" {
-  expect details(plan_of(["WK1 ", "WK2", "WK1", "W\u{200b}K1"]))
-    == [`lots: Repeated: "WK1 " at lots[1].title, lots[3].title, lots[4].title.`]
-  expect details(plan_of(["WK1", "wk1", "WK 1"])).is_empty()
-}
-
-fn plan_of(titles: [Str]) -> Plan { Plan { lots: titles.map(title => some(Lot { title })) } }
-
-data Owners { names: List<Text> }
-
-Owners is Checked {
-  may read
-  names as [no_repeats("List each owner once.")]
-}
-
-test "nor does an accent that's a separate character" {
-  expect details(Owners { names: ["T\u{101}ne", "Tane", "Ta\u{304}ne"] })
-    == ["names: Repeated: \"T\u{101}ne\" at names[1], names[3]."]
 }

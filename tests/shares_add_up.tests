@@ -4,14 +4,14 @@ import requisitions { Checked }
 import requisitions/rules { each_item, length, shares_add_up }
 import ./helpers { details, faults, notice_for }
 
-data Holding { shares: List<Text>? }
+data Holding { shares: List<Text?>? }
 
 Holding is Checked {
   may read
   shares as [shares_add_up("Restate the shares.")]
 }
 
-fn judged(take shares: List<Text>?) -> Text { details(Holding { shares }).join("\n") }
+fn judged(take shares: List<Text?>?) -> Text { details(Holding { shares }).join("\n") }
 
 test judged {
   ["1"]                   => ""
@@ -33,12 +33,19 @@ test "the smallest excess breaks the rule" {
 
 test "shares make one, however large their common denominator grows on the way" {
   // Each pair makes 1/100, but the first hundred shares have a denominator of over 500 digits.
-  firsts = List.filled_by(100, at => "1/{100 * (9_999_999 - at)}")
-  seconds = List.filled_by(100, at => "{9_999_998 - at}/{100 * (9_999_999 - at)}")
+  firsts = List.filled_by(100, at => some("1/{100 * (9_999_999 - at)}"))
+  seconds = List.filled_by(100, at => some("{9_999_998 - at}/{100 * (9_999_999 - at)}"))
   expect judged(firsts).size > 1_500
   expect judged(firsts + seconds) == ""
   expect judged(firsts + ["1/999999937"] + seconds)
     == "shares: Total: 999999938/999999937. Over by: 1/999999937."
+}
+
+test "shares that are already over one break the rule, though another is left out" {
+  expect judged(["2/3", none, "1/2"])
+    == "shares: Total: 7/6. Over by: 1/6. Parts that are left out aren't counted."
+  expect judged(["2/3", none, "1/2", "half"]) == `shares: Unreadable: "half" at shares[4].`
+  expect judged(["1/2", "1/2", none]) == ""
 }
 
 test "an unreadable share can't forge a requisition, or hide a character" {
@@ -79,6 +86,17 @@ test "only an excess is judged if an owner or a share is left out" {
   expect details(Transfer { owners: [none, Owner { share: "1/2" }] }).is_empty()
 }
 
+type Sixths = Int where 1 <= it <= 4
+
+test "with a share left out anywhere, the rest pass exactly when they're at most one" (
+  before: List<Sixths?>,
+  after: List<Sixths?>,
+) {
+  drafts: List<Sixths?> = before + [none] + after
+  transfer = transfer_of(drafts.map(draft => draft.map(count => "{count}/6")))
+  expect faults(transfer).is_empty() == (drafts.filter_map(draft => draft).sum() <= 6)
+}
+
 test "a share that breaks another rule still counts" {
   expect faults(transfer_of(["1/2", "1000/2000"])) == ["owners[2].share: Shorten it."]
   expect faults(transfer_of(["1", "1000/2000"]))
@@ -95,30 +113,4 @@ Partition is Checked {
 test "each list in a list of lists has to make one" {
   expect details(Partition { lots: [["1"], ["1/2"], [], ["1/2", "half"], ["1/2", "1/2"]] })
     == ["lots[2]: Total: 1/2. Short by: 1/2.", `lots[4]: Unreadable: "half" at lots[4][2].`]
-}
-
-data Undivided { shares: List<Text?> }
-
-Undivided is Checked {
-  may read
-  shares as [shares_add_up("Restate the shares.")]
-}
-
-test "shares that are already over one break the rule, though another is left out" {
-  expect details(Undivided { shares: ["2/3", none, "1/2"] })
-    == ["shares: Total: 7/6. Over by: 1/6. Parts that are left out aren't counted."]
-  expect details(Undivided { shares: ["2/3", none, "1/2", "half"] })
-    == [`shares: Unreadable: "half" at shares[4].`]
-  expect details(Undivided { shares: ["1/2", "1/2", none] }).is_empty()
-}
-
-type Sixths = Int where 1 <= it <= 4
-
-test "with a share left out anywhere, the rest pass exactly when they're at most one" (
-  before: List<Sixths?>,
-  after: List<Sixths?>,
-) {
-  drafts: List<Sixths?> = before + [none] + after
-  transfer = transfer_of(drafts.map(draft => draft.map(count => "{count}/6")))
-  expect faults(transfer).is_empty() == (drafts.filter_map(draft => draft).sum() <= 6)
 }
