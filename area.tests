@@ -1,4 +1,4 @@
-import ./tests/helpers { expect_to_places, printed_size }
+import ./tests/helpers { expect_shown, printed_size }
 
 fn reprinted(text: Str) -> Text {
   if Area.read(text) is some(area) { "{area}" } else { "refused" }
@@ -77,19 +77,7 @@ test "a printed area is exact, or is close and has the exact one beside it" (
   area: Area,
   unit: Unit,
 ) {
-  size = printed_size("{area}")
-  text = area.text_in(unit)
-  (figure, exact) = text.cut_text(" (rounded; exactly ")
-  expect figure.ends_with(unit.singular) or figure.ends_with(unit.plural)
-  if exact is some(words) {
-    margin = printed_size("0.00005 acres")
-    expect printed_size(try words.strip_suffix(")")) == size
-    expect printed_size(figure) != size
-    expect printed_size(figure).compare(size.add(margin)) <= 0
-    expect printed_size(figure).add(margin).compare(size) > 0
-  } else {
-    expect printed_size(figure) == size
-  }
+  expect_shown(area.text_in(unit), printed_size("{area}"), unit)
 }
 
 fn to_places(area: Area, unit: Unit, places: Places) -> Text { area.text_in(unit, places) }
@@ -140,7 +128,7 @@ test "the largest area converts to any number of places" {
 
   unit = each(Unit.all)
   places = each(0..13)
-  expect_to_places(largest.text_in(unit, places), printed_size("{largest}"), unit, places)
+  expect_shown(largest.text_in(unit, places), printed_size("{largest}"), unit, places)
 }
 
 test "an area has just the places that were set, and the exact one beside it if it's rounded" (
@@ -149,7 +137,7 @@ test "an area has just the places that were set, and the exact one beside it if 
   places: Places,
 ) {
   text = area.text_in(unit, places)
-  expect_to_places(text, printed_size("{area}"), unit, places)
+  expect_shown(text, printed_size("{area}"), unit, places)
   expect not text.contains("(") or text.ends_with(" (rounded; exactly {area})")
 }
 

@@ -1,4 +1,4 @@
-import ./tests/helpers { expect_to_places, printed_size }
+import ./tests/helpers { expect_shown, printed_size }
 
 fn total_of(areas: [Area]) -> Total {
   var total = Total.zero()
@@ -65,7 +65,7 @@ test "a total has just the places that were set, and the exact one beside it if 
   var sum = Nat.zero()
   for part in parts { sum = sum.add(printed_size("{part}")) }
   text = total_of(parts).text_in(unit, places)
-  expect_to_places(text, sum, unit, places)
+  expect_shown(text, sum, unit, places)
   expect not text.contains("(") or text.ends_with(" m²)")
 }
 
@@ -80,15 +80,6 @@ test "a printed difference is exact, or is close and has the exact one beside it
   expect total_of(parts).exceeds(whole) == (sum.compare(printed_size("{whole}")) > 0)
 
   text = total_of(parts).distance_from(whole).text_in(unit)
-  (figure, exact) = text.cut_text(" (rounded; exactly ")
-  expect figure.ends_with(unit.singular) or figure.ends_with(unit.plural)
-  if exact is some(words) {
-    margin = printed_size("0.00005 acres")
-    expect words.ends_with(" m²)") and printed_size(try words.strip_suffix(")")) == size
-    expect printed_size(figure) != size
-    expect printed_size(figure).compare(size.add(margin)) <= 0
-    expect printed_size(figure).add(margin).compare(size) > 0
-  } else {
-    expect printed_size(figure) == size
-  }
+  expect_shown(text, size, unit)
+  expect not text.contains("(") or text.ends_with(" m²)")
 }

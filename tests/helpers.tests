@@ -73,21 +73,29 @@ pub fn printed_size(words: Str) -> Nat {
   nat("{whole}{(fraction else "").pad_end(33, '0')}").mul(nat(ten_millionths))
 }
 
-// Expects `text` to show `size`, a `printed_size`, in `unit` to exactly that many places. It has to
-// be the nearest figure, with a half going up, and to have a note just if that isn't exact.
-pub fn expect_to_places(text: Str, size: Nat, unit: AreaUnit, places: Int) {
+// Expects `text` to show `size`, a `printed_size`, in `unit`. It has to be exact, or else to be the
+// nearest figure, with a half going up, and to have the exact value beside it.
+pub fn expect_shown(text: Str, size: Nat, unit: AreaUnit, places: Int? = none) {
   (figure, exact) = text.cut_text(" (rounded; exactly ")
   (number, name) = figure.cut(' ')
   (whole, fraction) = number.cut('.')
   expect name == if number == "1" { unit.singular } else { unit.plural }
   expect whole == nat(whole.replace(",", "")).decimal().with_commas()
-  expect fraction?.size == if places == 0 { none } else { places }
-
-  half = printed_size("0.{"0".repeat(places)}5 {unit.plural}")
-  expect printed_size(figure).compare(size.add(half)) <= 0
-  expect printed_size(figure).add(half).compare(size) > 0
   expect (exact is none) == (printed_size(figure) == size)
   if exact is some(words) {
     expect words.ends_with(")") and printed_size(words.trim_suffix(")")) == size
   }
+
+  // With no number of places, only acres are ever rounded, and then it's to four.
+  if places is none {
+    if exact is none { return }
+    expect unit == :acres
+  }
+
+  shown = places else 4
+  expect fraction?.size == if shown == 0 { none } else { shown }
+
+  half = printed_size("0.{"0".repeat(shown)}5 {unit.plural}")
+  expect printed_size(figure).compare(size.add(half)) <= 0
+  expect printed_size(figure).add(half).compare(size) > 0
 }
