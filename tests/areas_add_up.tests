@@ -4,11 +4,12 @@ import requisitions { Area, AreaUnit, Checked }
 import requisitions/rules { area_range, areas_add_up, each_item }
 import ./helpers { details, faults }
 
-data Exact { whole: Area?, parts: List<Area?>? }
+data Exact { whole: Area?, parts: List<Area?>? = none, options: List<List<Area?>> = [] }
 
 Exact is Checked {
   may read
   parts as [areas_add_up("Resurvey.", whole: "whole")]
+  options as [each_item(areas_add_up("Resurvey.", whole: "whole"))]
 }
 
 test "parts in mixed units that make up the whole pass, in any notice" {
@@ -25,6 +26,13 @@ test "a rounded total or difference is exact in square metres, and a whole as it
   expect details(Exact { whole: "1 ha", parts: ["1 acre", "1 acre"] }, :acres) == [
     "parts: Total: 2 acres. Whole: 2.4711 acres (rounded; exactly 1 ha)."
       + " Short by: 0.4711 acres (rounded; exactly 1,906.2871552 m²).",
+  ]
+}
+
+test "a total and a difference are each rounded by themselves" {
+  expect details(Exact { whole: "2 acres", parts: ["0.5 acres"] }, :acres, places: 0) == [
+    "parts: Total: 1 acre (rounded; exactly 2,023.4282112 m²). Whole: 2 acres."
+      + " Short by: 2 acres (rounded; exactly 6,070.2846336 m²).",
   ]
 }
 
@@ -56,6 +64,15 @@ test "parts that are already over the whole break the rule, though another is le
     == ["parts: Total: 3 ha. Whole: 2 ha. Over by: 1 ha. Parts that are left out aren't counted."]
   expect details(Exact { whole: none, parts }).is_empty()
   expect faults(Exact { whole: "1 ha", parts: ["2 ha", none] }) == ["parts: Resurvey."]
+}
+
+test "in a list of lists with parts left out, only one that's already over breaks the rule" {
+  plan = Exact { whole: "1 ha", options: [["1 acre", none], [none, "3 acres"], [none]] }
+  expect details(plan, :acres) == [
+    "options[2]: Total: 3 acres. Whole: 2.4711 acres (rounded; exactly 1 ha)."
+      + " Over by: 0.5289 acres (rounded; exactly 2,140.5692672 m²)."
+      + " Parts that are left out aren't counted.",
+  ]
 }
 
 data Lot { area: Area?, frontage: Area = "9 ha" }

@@ -1,7 +1,7 @@
 // The rule that shares add up to one.
 
 import requisitions { Checked }
-import requisitions/rules { each_item, length, shares_add_up }
+import requisitions/rules { each_item, length, no_repeats, shares_add_up }
 import ./helpers { details, faults, notice_for }
 
 data Holding { shares: List<Text?>? }
@@ -101,6 +101,20 @@ test "a share that breaks another rule still counts" {
   expect faults(transfer_of(["1/2", "1000/2000"])) == ["owners[2].share: Shorten it."]
   expect faults(transfer_of(["1", "1000/2000"]))
     == ["owners: Restate the shares.", "owners[2].share: Shorten it."]
+}
+
+data Unequal { shares: List<Text?> }
+
+Unequal is Checked {
+  may read
+  shares as [shares_add_up("Restate the shares."), no_repeats("Make each share different.")]
+}
+
+test "spaces around a slash don't change a share, though they tell two texts apart" {
+  expect details(Unequal { shares: ["2/3 ", none, "2/3", "2 / 3"] }) == [
+    "shares: Total: 2. Over by: 1. Parts that are left out aren't counted.",
+    `shares: Repeated: "2/3 " at shares[1], shares[3].`,
+  ]
 }
 
 data Partition { lots: List<List<Text>> }

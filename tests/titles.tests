@@ -2,6 +2,7 @@
 
 import requisitions { Area, Checked, Notice, examine, title_numbers }
 import requisitions/rules { areas_add_up, each_item, no_repeats, registered_title }
+import ./helpers { faulted }
 
 port Register {
   has_title(number: Str) readonly within 5s -> Bool
@@ -175,4 +176,40 @@ test "a list's rules come in their declared order, and lots with unknown titles 
 
     """
   expect Register.has_title.calls.map(call => call.args.number) == ["WK9"]
+}
+
+type Land = titles(List<Text>) | unregistered
+
+Land is Checked {
+  may read
+  titles as [no_repeats("List it once."), each_item(registered_title("No such title."))]
+}
+
+test "in a case's list too, a title can be a repeat of a registered one and still be unknown" {
+  land = Land.titles(["A1", "A1\u{a0}"])
+  expect "{examine(land, :hectares, number => number == "A1")}".lines() == [
+    "1. titles: List it once.",
+    `   Repeated: "A1" at titles[1], titles[2].`,
+    "2. titles[2]: No such title.",
+    `   Lodged: "A1\u{a0}".`,
+  ]
+
+  expect title_numbers(land) == ["A1", "A1\u{a0}"]
+}
+
+data Renumbering { old: Lot, current: Lot }
+
+Renumbering is Checked {
+  may read
+  skip old
+}
+
+test "a title in a skipped field is neither faulted nor listed" {
+  renumbering = Renumbering {
+    old: Lot { title: "X9", area: "1 ha" },
+    current: Lot { title: "B2", area: "1 ha" },
+  }
+
+  expect faulted(renumbering) == ["current.title"]
+  expect title_numbers(renumbering) == ["B2"]
 }

@@ -56,6 +56,14 @@ test "text that can't be seen isn't given" {
   expect faulted(Party { ..ann, name }) == ["name"]
 }
 
+data Exchange { both: (Party, Party) }
+
+test "a tuple's values are numbered, and so are the items of a list that's the whole instrument" {
+  nobody = Party { ..ann, name: "" }
+  expect faulted(Exchange { both: (ann, nobody) }) == ["both[2].name"]
+  expect faulted([ann, nobody].list()) == ["[2].name"]
+}
+
 type Holder = person(Party) | couple(Party, Party) | trust(trustee: Party, years: Int) | crown
 data Grant { holders: List<Holder> }
 
