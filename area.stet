@@ -5,8 +5,9 @@ pub module
 import type_parts { Nothing, Refused }
 import u128 { U128 }
 import unicode
+import ./figures { Figure, Places, Style, figure_of, is_exact, with_every_digit }
 
-const max_places = 12
+const fraction_digits = 12
 const trillion = 1_000_000_000_000
 const number_bytes = ascii_set("0123456789,.")
 
@@ -24,13 +25,6 @@ table unit_named(name: Str) -> Unit? {
   else                            => none
 }
 
-// How many decimal places a figure is shown to. Callers can't name this type, since `Places.of(13)`
-// is none, and passing that on would quietly ask for no set number.
-internal type Places = Int where 0 <= it <= max_places
-
-// For a figure whose digits never end, when no number is set.
-internal const default_places = 4
-
 // With 15 digits before the point and 12 after it, an area's size fits a U128 in every unit.
 type Whole = u64 where it < 1_000_000_000_000_000
 type Trillionths = u64 where it < trillion
@@ -42,7 +36,7 @@ pub type Area { whole: Whole, trillionths: Trillionths, pub readonly unit: Unit 
 Area is Equal
 
 // The definitions of the units, in 10^-7 m². Claims use these and not the table that the code uses.
-spec fn defined_size(unit: Unit) -> Int {
+internal spec fn defined_size(unit: Unit) -> Int {
   match unit {
     :square_metres => 10_000_000
     :hectares => 10_000 * 10_000_000
@@ -53,25 +47,6 @@ spec fn defined_size(unit: Unit) -> Int {
 // The area in 10^-19 m², worked out with no limit on the numbers.
 internal spec fn Area.true_size(self) -> Int {
   (@whole * 1_000_000_000_000 + @trillionths) * defined_size(@unit)
-}
-
-// Whether a size can be shown exactly in `unit`, to that many places. With no number, that's to 23,
-// since no decimal that ends has more.
-internal spec fn is_exact(size: Int, unit: Unit, places: Places?) -> Bool {
-  match places {
-    some(count) => size % last_place(unit, count) == 0
-    none => size * 100_000_000_000 % defined_size(unit) == 0
-  }
-}
-
-// The size of 1 in a figure's last place.
-internal spec fn last_place(unit: Unit, places: Places) -> Int {
-  defined_size(unit) * pow10(12 - places)
-}
-
-// Whether `count` steps is off by at most half a step, and only by that much if it's over.
-internal spec fn is_nearest(count: Int, step: Int, size: Int) -> Bool {
-  -step < 2 * (count * step - size) <= step
 }
 
 // The area in its own unit, with every digit but the zeros that end its fraction.
@@ -105,69 +80,15 @@ pub fn Area.is_smaller_than(self, other: Area) -> Bool uses nothing {
   @size().less(other.size())
 }
 
-// An area as a number of some unit. A figure with set places is a count of its last one.
-type Figure = exact(trillionths: U128, next_11_digits: u64) | filled(U128) | rounded(U128)
-
-fn Area.figure_in(self, unit: Unit, places: Places?) -> Figure {
-  spec unit_size = defined_size(unit) * 1_000_000_000_000
-  spec ten_to_23 = 1_000_000_000_000 * 100_000_000_000
-  spec step = last_place(unit, places else 4)
-
-  // An exact figure is the same area, and so is one that's filled out with zeros.
-  claim if result is :exact(trillionths, rest) {
-    places is none
-      and rest < 100_000_000_000
-      and (trillionths.value() * 100_000_000_000 + rest) * unit_size == @true_size() * ten_to_23
+fn Area.figure_in(self, style: Style) -> Figure<U128> {
+  // With no number of places, only a conversion into acres is ever rounded.
+  claim if style.places is none and (style.unit != :acres or @unit == :acres) {
+    result is :exact(_, _)
   }
 
-  claim if result is :filled(count) { places is not none and count.value() * step == @true_size() }
-
-  // A rounded one is the nearest, and a half goes up.
-  claim if result is :rounded(count) { is_nearest(count.value(), step, @true_size()) }
-
-  // Nothing is rounded that can be shown exactly.
-  claim (result is :rounded(_)) == not is_exact(@true_size(), unit, places)
-  claim if places is none and (unit != :acres or @unit == :acres) { result is :exact(_, _) }
   claim never panics
 
-  size = @size()
-  if places is none {
-    // This is long division, in two steps so that neither overflows.
-    (trillionths, remainder) = divide(size, unit.ten_millionths)
-    (rest, left_over) = divide(u128.mul_wide(remainder, 100_000_000_000), unit.ten_millionths)
-    prove @true_size() * ten_to_23 % unit_size == left_over * 1_000_000_000_000 by {
-      prove @true_size() * ten_to_23
-        == (trillionths.value() * 100_000_000_000 + rest.value()) * unit_size
-          + left_over * 1_000_000_000_000
-    }
-
-    if left_over == 0 { return :exact(trillionths, rest.low) }
-  }
-
-  last = last_place_size(unit, places else default_places)
-  (count, dropped) = size.divmod(last) else panic("the divisor isn't 0")
-  prove dropped.value() == @true_size() % step  // So the figure is exact just if this is 0.
-  if dropped == u128.zero { return :filled(count) }
-
-  twice = dropped.checked_add(dropped) else panic("it's under 10^24")
-  if twice.less(last) { return :rounded(count) }
-  :rounded(count.checked_add(U128 { low: 1 }) else panic("it's under 10^32"))
-}
-
-// The size of 1 in a figure's last place, in 10^-19 m².
-internal fn last_place_size(unit: Unit, places: Places) -> U128 {
-  claim result.value() == last_place(unit, places)
-  claim never panics
-
-  u128.mul_wide(unit.ten_millionths, u64(Int(10).pow(max_places - places)))
-}
-
-fn divide(number: U128, by: u64) -> (U128, u64) {
-  require by > 0
-  claim result.0.value() * by + result.1 == number.value() and result.1 < by
-
-  (quotient, remainder) = number.divmod(U128 { low: by }) else panic("the divisor isn't 0")
-  (quotient, remainder.low)
+  figure_of(@size(), style)
 }
 
 // Shows the area in `unit`, with every digit, as in "0.40468564224 ha". If the digits never end, it
@@ -177,32 +98,16 @@ fn divide(number: U128, by: u64) -> (U128, u64) {
 // the same way, with a half going up. A literal outside 0 to 12 stops the build, and any other
 // number outside that range panics.
 pub fn Area.text_in(self, unit: Unit, places: Places? = none) -> Text uses nothing {
+  spec style = Style { unit, places }
+
   // An area that can't be shown exactly has its exact value beside it, and no other has a note.
-  claim is_exact(@true_size(), unit, places) or result.ends_with(@rounding_note())
-  claim is_exact(@true_size(), unit, places) == not result.ends_with(")")
+  claim is_exact(@true_size(), style) or result.ends_with(@rounding_note())
+  claim is_exact(@true_size(), style) == not result.ends_with(")")
 
-  shown = places else default_places
-  match @figure_in(unit, places) {
-    :exact(trillionths, rest) => {
-      number = with_point("{trillionths}", max_places) + rest.zero_pad(11)
-      with_unit(number.without_trailing_zeros().with_commas(), unit)
-    }
-    :filled(count) => with_places("{count}", shown, unit)
-    :rounded(count) => "{with_places("{count}", shown, unit)} (rounded; exactly {self})"
-  }
+  @text_as(Style { unit, places })
 }
 
-// Shows a figure whose last `places` digits come after its point.
-internal fn with_places(digits: Str, places: Places, unit: Unit) -> Text {
-  with_unit(with_point(digits, places).with_commas(), unit)
-}
-
-// Puts a decimal point before the last `places` digits, if there are any.
-internal fn with_point(digits: Str, places: Size) -> Text {
-  if places == 0 { return digits }
-  padded = digits.pad_start(places + 1, '0')
-  "{padded[..padded.size - places]}.{padded[padded.size - places..]}"
-}
+internal fn Area.text_as(self, style: Style) -> Text { @figure_in(style).text_in(style, self) }
 
 fn read_whole(digits: Str) -> Whole? {
   whole = try digits.replace(",", "").parse_digits(10)
@@ -214,9 +119,9 @@ fn read_whole(digits: Str) -> Whole? {
 
 fn read_fraction(digits: Str) -> Trillionths? {
   if digits.is_empty() { return none }
-  kept = digits.first_bytes(max_places)
+  kept = digits.first_bytes(fraction_digits)
   if digits[kept.size..].bytes.any(digit => digit != '0') { return none }
-  Trillionths.of(try kept.pad_end(max_places, '0').parse_digits(10))
+  Trillionths.of(try kept.pad_end(fraction_digits, '0').parse_digits(10))
 }
 
 pub Area is Shown, FromText {
@@ -225,10 +130,7 @@ pub Area is Shown, FromText {
   fn text(self) -> Text {
     claim result == @in_full()
 
-    whole = Int(@whole).with_commas()
-    places = Int(@trillionths).zero_pad(max_places)
-    fraction = places.trim_end_chars("0")
-    with_unit(if fraction.is_empty() { whole } else { "{whole}.{fraction}" }, @unit)
+    with_every_digit("{@whole}", Int(@trillionths).zero_pad(fraction_digits), @unit)
   }
 
   // Reads an area such as "2.5 ha", "1 acre" or "4,046.8564224 m²". Returns none if it isn't one,
@@ -257,8 +159,4 @@ pub Area is FromLiteral<()> {
   }
 
   fn fill(plan: Area, .._holes: ()) -> Area { plan }
-}
-
-internal fn with_unit(number: Str, unit: Unit) -> Text {
-  "{number} {if number == "1" { unit.singular } else { unit.plural }}"
 }

@@ -1,7 +1,8 @@
 // Decides which rules are broken, and writes a requisition for each.
 
 import time { Date }
-import ./area { Area, Places, Unit }
+import ./area { Area }
+import ./figures { Style }
 import ./meaning { is_over, is_short, notes_rounding, notes_total_rounding }
 import ./notice { Notice }
 import ./rules { Range }
@@ -73,12 +74,7 @@ internal fn confirm_titles<E>(
   confirmed
 }
 
-internal fn write_notice(
-  checks: [Check],
-  confirmed: Set<Text>,
-  unit: Unit,
-  places: Places?,
-) -> Notice {
+internal fn write_notice(checks: [Check], confirmed: Set<Text>, style: Style) -> Notice {
   spec broken = checks.filter(check => not is_acceptable(check.finding, confirmed))
 
   // Each broken rule gives one requisition, in order, and nothing else gives any.
@@ -90,21 +86,14 @@ internal fn write_notice(
   // No area is rounded silently.
   claim every at, requisition in result.requisitions {
     if broken[at].finding is :area(area, range) {
-      notes_rounding(requisition.particulars, area, range, unit, places)
+      notes_rounding(requisition.particulars, area, range, style)
     }
   }
 
   // Nor is a total or a difference.
   claim every at, requisition in result.requisitions {
     if broken[at].finding is :area_total(total, whole, tolerance, _) {
-      notes_total_rounding(
-        requisition.particulars,
-        total.true_size(),
-        whole,
-        tolerance,
-        unit,
-        places,
-      )
+      notes_total_rounding(requisition.particulars, total.true_size(), whole, tolerance, style)
     }
   }
 
@@ -114,7 +103,7 @@ internal fn write_notice(
   var notice = Notice()
   for check in checks {
     if is_broken(check.finding, confirmed) {
-      notice.add(check.path, check.wording, particulars(check.finding, check.path, unit, places))
+      notice.add(check.path, check.wording, particulars(check.finding, check.path, style))
     }
   }
 
@@ -170,12 +159,11 @@ fn is_outside<T>(value: T, range: Range<T>, is_less: fn(T, T) -> Bool) -> Bool {
     or (range.high is some(high) and is_less(high, value))
 }
 
-// Says what was lodged at `path` and what the rule allows, with areas in `unit`, to any set
-// `places`.
-fn particulars(finding: Finding, path: Str, unit: Unit, places: Places?) -> Text? {
-  claim if finding is :area(area, range) { notes_rounding(result, area, range, unit, places) }
+// Says what was lodged at `path` and what the rule allows.
+fn particulars(finding: Finding, path: Str, style: Style) -> Text? {
+  claim if finding is :area(area, range) { notes_rounding(result, area, range, style) }
   claim if finding is :area_total(total, whole, tolerance, _) {
-    notes_total_rounding(result, total.true_size(), whole, tolerance, unit, places)
+    notes_total_rounding(result, total.true_size(), whole, tolerance, style)
   }
 
   match finding {
@@ -183,10 +171,10 @@ fn particulars(finding: Finding, path: Str, unit: Unit, places: Places?) -> Text
     :length(size, range) => describe(size, range, n => n.with_noun("character", "characters"))
     :count(size, range) => describe(size, range, n => "{n}")
     :date(date, range) => describe(date, range, day => "{day}", "Earliest", "Latest")
-    :area(area, range) => describe(area, range, size => size.text_in(unit, places))
+    :area(area, range) => describe(area, range, size => size.text_as(style))
     :title(number) => "Lodged: {quoted(number)}."
     :area_total(total, whole, tolerance, is_partial) =>
-      describe_total(total, whole, tolerance, unit, places) + note_if_partial(is_partial)
+      describe_total(total, whole, tolerance, style) + note_if_partial(is_partial)
     :share_total(total, is_partial) =>
       "Total: {total}. {side(total.compare_with_one() > 0)}: {total.distance_from_one()}."
         + note_if_partial(is_partial)
@@ -210,16 +198,10 @@ fn describe<T>(
   text
 }
 
-fn describe_total(
-  total: Total,
-  whole: Area,
-  tolerance: Area?,
-  unit: Unit,
-  places: Places?,
-) -> Text {
-  var text = "Total: {total.text_in(unit, places)}. Whole: {whole.text_in(unit, places)}."
-  text.add(" {side(total.exceeds(whole))}: {total.distance_from(whole).text_in(unit, places)}.")
-  if tolerance is some(allowed) { text.add(" Tolerance: {allowed.text_in(unit, places)}.") }
+fn describe_total(total: Total, whole: Area, tolerance: Area?, style: Style) -> Text {
+  var text = "Total: {total.text_as(style)}. Whole: {whole.text_as(style)}."
+  text.add(" {side(total.exceeds(whole))}: {total.distance_from(whole).text_as(style)}.")
+  if tolerance is some(allowed) { text.add(" Tolerance: {allowed.text_as(style)}.") }
   text
 }
 

@@ -3,7 +3,8 @@
 
 import time { Date }
 import unicode
-import ./area { Area, Places, Unit, is_exact }
+import ./area { Area }
+import ./figures { Style, is_exact }
 import ./notice { Notice }
 import ./rules { Condition, Range, Rule }
 import ./shares { Share }
@@ -208,44 +209,42 @@ internal spec fn is_notice_of(notice: Notice, faults: [Demand]) -> Bool {
   }
 }
 
-// The particulars have the exact value of the lodged area, and of each limit, that `unit` can't
-// show exactly to those `places`.
+// The particulars have the exact value of the lodged area, and of each limit, that `style` can't
+// show exactly.
 internal spec fn notes_rounding(
   particulars: Text?,
   lodged: Area,
   range: Range<Area>,
-  unit: Unit,
-  places: Places?,
+  style: Style,
 ) -> Bool {
   text = particulars else return false
-  is_noted(text, lodged, unit, places)
-    and is_noted(text, range.low else lodged, unit, places)
-    and is_noted(text, range.high else lodged, unit, places)
+  is_noted(text, lodged, style)
+    and is_noted(text, range.low else lodged, style)
+    and is_noted(text, range.high else lodged, style)
 }
 
 // The particulars have the exact value of the total, the whole, the difference between them and any
-// tolerance, wherever `unit` can't show one exactly to those `places`.
+// tolerance, wherever `style` can't show one exactly.
 internal spec fn notes_total_rounding(
   particulars: Text?,
   total: Int,
   whole: Area,
   tolerance: Area?,
-  unit: Unit,
-  places: Places?,
+  style: Style,
 ) -> Bool {
   text = particulars else return false
-  is_total_noted(text, total, unit, places)
-    and is_total_noted(text, (total - whole.true_size()).abs(), unit, places)
-    and is_noted(text, whole, unit, places)
-    and is_noted(text, tolerance else whole, unit, places)
+  is_total_noted(text, total, style)
+    and is_total_noted(text, (total - whole.true_size()).abs(), style)
+    and is_noted(text, whole, style)
+    and is_noted(text, tolerance else whole, style)
 }
 
-spec fn is_total_noted(text: [u8], size: Int, unit: Unit, places: Places?) -> Bool {
-  is_exact(size, unit, places) or text.contains(total_rounding_note(size))
+spec fn is_total_noted(text: [u8], size: Int, style: Style) -> Bool {
+  is_exact(size, style) or text.contains(total_rounding_note(size))
 }
 
-spec fn is_noted(text: [u8], area: Area, unit: Unit, places: Places?) -> Bool {
-  is_exact(area.true_size(), unit, places) or text.contains(area.rounding_note())
+spec fn is_noted(text: [u8], area: Area, style: Style) -> Bool {
+  is_exact(area.true_size(), style) or text.contains(area.rounding_note())
 }
 
 // Where a value is: `depth` lists down, in a field that declares `rules`.

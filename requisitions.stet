@@ -3,9 +3,10 @@
 
 pub module
 
-import ./area { Places }
+import ./area
 import ./checks { list_checks }
 import ./coverage { broken_checks_cover_faults, only_checked_titles_matter }
+import ./figures { Places, Style }
 import ./judging { confirm_titles, titles_in, write_notice }
 import ./meaning {
   demands_on, faults_in, is_notice_of, named, notes_rounding, notes_total_rounding, total_size,
@@ -34,6 +35,8 @@ pub fn examine<E>(
   title_exists: readonly fn(Str) -> Bool fails E,
   places: Places? = none,
 ) -> Notice fails E uses nothing {
+  spec style = Style { unit, places }
+
   // Each rule that's broken gives one requisition, in the order of the fields, with its path and
   // its wording. Nothing else gives any.
   claim if succeeds {
@@ -44,7 +47,7 @@ pub fn examine<E>(
   claim if succeeds {
     every at, fault in faults_in(Checked.as_value(instrument), title_exists) {
       if (fault.value, fault.rule.condition) is (:area(area), :area(range)) {
-        notes_rounding(result.requisitions[at].particulars, area, range, unit, places)
+        notes_rounding(result.requisitions[at].particulars, area, range, style)
       }
     }
   }
@@ -56,14 +59,7 @@ pub fn examine<E>(
           is (:list(items), :areas_add_up(name, field, allowed)) {
         particulars = result.requisitions[at].particulars
         named(fault.siblings, name) is :area(whole)
-          and notes_total_rounding(
-            particulars,
-            total_size(items, field),
-            whole,
-            allowed,
-            unit,
-            places,
-          )
+          and notes_total_rounding(particulars, total_size(items, field), whole, allowed, style)
       }
     }
   }
@@ -78,7 +74,7 @@ pub fn examine<E>(
   confirmed = confirm_titles(checks, title_exists)
   proof broken_checks_cover_faults(checks, demands_on(record), confirmed, title_exists)
   proof sound_means_no_faults(record, title_exists)
-  write_notice(checks, confirmed, unit, places)
+  write_notice(checks, confirmed, Style { unit, places })
 }
 
 // Returns the title numbers that `examine` will ask about, so that a caller can fetch them first

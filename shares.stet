@@ -1,9 +1,10 @@
 // Reads shares such as "2/3", and adds them up exactly.
 
 import big { Nat }
+import u128 { U128 }
 import unicode
-import ./division { divide }
 import ./meaning { exceed_one, make_one, total_denominator, total_numerator }
+import ./wide { Wide }
 
 type Term = Int where 1 <= it <= 999_999_999
 
@@ -103,7 +104,7 @@ Fraction is Shown {
 fn common_factor(long: Nat, short: Term) -> Term {
   claim long.value() % result == 0 and short % result == 0
 
-  Int(divide(long, u64(short)).1).gcd(short)
+  Int(long.divide(U128 { low: u64(short) }).1.low).gcd(short)
 }
 
 fn times(long: Nat, short: Term) -> Nat { long.mul(Nat.from_u64(u64(short))) }
@@ -111,7 +112,7 @@ fn times(long: Nat, short: Term) -> Nat { long.mul(Nat.from_u64(u64(short))) }
 fn over(long: Nat, factor: Term) -> Nat {
   claim if long.value() % factor == 0 { result.value() * factor == long.value() }
 
-  divide(long, u64(factor)).0
+  long.divide(U128 { low: u64(factor) }).0
 }
 
 // Cut the land into equal pieces, so that each share is a whole number of them. Then the shares
