@@ -2,7 +2,8 @@
 
 import unicode
 import ./coverage { cover, is_finding_for }
-import ./judging { Check, Finding, Repeat, Unreadable, is_acceptable }
+import ./findings { Check, Finding, Repeat, Unreadable }
+import ./judging { is_acceptable }
 import ./meaning {
   Place, applies, case_of, demands_at, demands_on, field_demands, field_path, item_demands, meets,
   own_demands, has_every_area, total_size, has_unreadable_share, has_every_share, make_one,

@@ -1,7 +1,8 @@
 // Proof code that links the list of checks to a record's demands. `examine`'s claims don't mention
 // it, so a reader needn't trust it.
 
-import ./judging { Check, Finding, is_acceptable }
+import ./findings { Check, Finding }
+import ./judging { is_acceptable }
 import ./meaning { Demand, has_every_area, meets, named, total_size }
 import ./rules { Condition }
 import ./values { Field, Value }

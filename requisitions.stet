@@ -7,12 +7,13 @@ import ./area
 import ./checks { list_checks }
 import ./coverage { broken_checks_cover_faults, only_checked_titles_matter }
 import ./figures { Places, Style }
-import ./judging { confirm_titles, titles_in, write_notice }
+import ./judging { write_notice }
 import ./meaning {
   demands_on, faults_in, is_notice_of, named, notes_rounding, notes_total_rounding, total_size,
 }
 import ./notice
 import ./soundness { is_sound, sound_means_no_faults }
+import ./titles { confirm_titles, titles_in }
 import ./values
 
 pub trait Checked = values.Checked

@@ -12,7 +12,7 @@ Premises is Checked {
   titles as [no_repeats("List each title once.")]
 }
 
-test "each repeated text has a sentence, in order of first appearance, with all of its places" {
+test "each repeated text has a sentence, in order of first appearance, with all of its paths" {
   premises = Premises { titles: ["WK2", "WK1", "WK1", "", "wk1", "", "WK2", "WK1"] }
   expect "{notice_for(Lease { premises })}"
     == "1. premises.titles: List each title once.\n"
@@ -81,12 +81,12 @@ test "repeats agree with a search of every pair" (draft: List<Few>) {
   var sentences = List<Text>()
   for first, number in draft {
     if number <= 2 or draft[..first].has(number) or draft.count(n => n == number) == 1 { continue }
-    var places = List<Text>()
+    var paths = List<Text>()
     for at, other in draft {
-      if other == number { places.push("lots[{at + 1}].title") }
+      if other == number { paths.push("lots[{at + 1}].title") }
     }
 
-    sentences.push("Repeated: \"WK{number}\" at {places.join(", ")}.")
+    sentences.push("Repeated: \"WK{number}\" at {paths.join(", ")}.")
   }
 
   expected: List<Text> = if sentences.is_empty() { [] } else { ["lots: {sentences.join(" ")}"] }
