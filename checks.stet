@@ -124,7 +124,7 @@ fn measure(condition: Condition, value: Value, siblings: [Field]) -> Finding? {
 // Returns the total of the areas that are given, and whether any item or its area was left out.
 fn add_areas(items: [Value], field: Str?) -> (Total, Bool) {
   claim result.0.true_size() == total_size(items, field)
-  claim items.size == 0 or result.1 == not has_every_area(items, field)
+  claim result.1 == not has_every_area(items, field)
 
   var total = Total.zero(), is_partial = false
   for at, item in items {

@@ -31,6 +31,7 @@ internal spec fn is_finding_for(
     (:area(range), :area(area)) => identical(finding, :area(area, range))
     (:areas_add_up(name, field, tolerance), :list(items)) => finding
         is :area_total(total, whole, allowed, is_partial)
+      and items.size > 0
       and is_partial == not has_every_area(items, field)
       and total.true_size() == total_size(items, field)
       and identical(named(siblings, name), :area(whole))

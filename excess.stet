@@ -1,9 +1,12 @@
-// Says what the two rules on a total must never let through, without going by their meanings'
-// cases. `examine` is proved to fault whatever doesn't meet a rule, so these hold of every notice.
+// A second opinion on the two rules about totals, which doesn't go by their meanings' cases. It
+// says what they must never let through, and what it is for shares to total one. `examine` is
+// proved to fault whatever doesn't meet a rule, so these hold of every notice.
 
 import ./area { Area }
-import ./meaning { meets, named, shares_in, total_size }
-import ./shares { pieces_are_in_proportion, pieces_taken }
+import ./meaning {
+  make_one, meets, named, shares_in, total_denominator, total_numerator, total_size,
+}
+import ./shares { Share }
 import ./values { Field, Value }
 
 // Areas that are given, and are past the whole by more than any tolerance, never pass, whichever
@@ -24,7 +27,21 @@ internal proof fn too_much_land_never_passes(
   }
 }
 
-// Nor do shares that take more pieces of the land than there are, however it's cut.
+// Cut the land into equal pieces, so that each share is a whole number of them. This is how many
+// the shares take.
+spec fn pieces_taken(shares: [Share], pieces: Int) -> Int {
+  shares.sum(share => pieces / share.denominator * share.numerator)
+}
+
+// The shares total one exactly when no piece is left over, and none is given twice.
+internal proof fn one_is_every_piece(shares: [Share], pieces: Int) {
+  require pieces > 0, every share in shares { pieces % share.denominator == 0 }
+  claim make_one(shares) == (pieces_taken(shares, pieces) == pieces)
+
+  pieces_are_in_proportion(shares, pieces)
+}
+
+// Shares that take more pieces than there are never pass, however the land is cut.
 internal proof fn too_many_shares_never_pass(list: Value, field: Text?, pieces: Int) {
   spec given = if list is :list(items) { shares_in(items, field) } else { [] }
 
@@ -35,4 +52,11 @@ internal proof fn too_many_shares_never_pass(list: Value, field: Text?, pieces: 
   }
 
   pieces_are_in_proportion(given, pieces)
+}
+
+proof fn pieces_are_in_proportion(shares: [Share], pieces: Int) {
+  require every share in shares { pieces % share.denominator == 0 }
+  claim pieces_taken(shares, pieces) * total_denominator(shares) == total_numerator(shares) * pieces
+
+  if shares.size > 0 { pieces_are_in_proportion(shares[..shares.size - 1], pieces) }
 }

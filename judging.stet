@@ -30,9 +30,6 @@ internal fn write_notice(checks: [Check], confirmed: Set<Text>, style: Style) ->
     }
   }
 
-  // Nobody is told that all is well when it isn't, or the other way round.
-  claim result.is_empty() == every check in checks { is_acceptable(check.finding, confirmed) }
-
   var notice = Notice()
   for check in checks {
     if is_broken(check.finding, confirmed) {

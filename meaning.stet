@@ -35,6 +35,9 @@ internal spec fn meets(
       (range.low else area).true_size() <= area.true_size() <= (range.high else area).true_size()
     }
     (:registered_title, :text(number)) => title_exists(number)
+
+    // An empty list has no total to judge.
+    (:areas_add_up(_, _, _) | :shares_add_up(_), :list(items)) if items.size == 0 => true
     (:areas_add_up(name, field, tolerance), :list(items)) => {
       :area(whole) = named(siblings, name) else return true
       total = total_size(items, field)
@@ -55,21 +58,18 @@ spec fn is_within(size: Int, range: Range<Int>) -> Bool {
   (range.low else size) <= size <= (range.high else size)
 }
 
-spec fn plays(party: Value, name: Str, wanted: Str) -> Bool {
-  :record(fields) = party else return false
-  at = fields.find_where(field => field.name == name) else return false
-  fields[at].value is :text(found) | :choice(found, _) and found == wanted
-}
-
-spec fn date_named(fields: [Field], name: Str) -> Date? {
-  at = try fields.find_where(field => field.name == name)
-  :date(date) = fields[at].value else return none
-  date
-}
-
 internal spec fn named(fields: [Field], name: Str) -> Value {
   at = fields.find_where(field => field.name == name) else return :absent
   fields[at].value
+}
+
+spec fn plays(party: Value, name: Str, wanted: Str) -> Bool {
+  :record(fields) = party else return false
+  named(fields, name) is :text(found) | :choice(found, _) and found == wanted
+}
+
+spec fn date_named(fields: [Field], name: Str) -> Date? {
+  if named(fields, name) is :date(date) { date } else { none }
 }
 
 // What a list's rule is about in one of its items.
@@ -80,9 +80,8 @@ internal spec fn part_in(item: Value, field: Str?) -> Value {
   }
 }
 
-// There are some items, and none has its area left out.
 internal spec fn has_every_area(items: [Value], field: Str?) -> Bool {
-  items.size > 0 and every item in items { part_in(item, field) is :area(_) }
+  every item in items { part_in(item, field) is :area(_) }
 }
 
 // The total of the areas that are given.
@@ -121,9 +120,9 @@ internal spec fn has_unreadable_share(items: [Value], field: Str?) -> Bool {
   }
 }
 
-// There are some items, and each has a share that can be read.
+// No share is left out or unreadable.
 internal spec fn has_every_share(items: [Value], field: Str?) -> Bool {
-  items.size > 0 and every item in items { share_in(item, field) is not none }
+  every item in items { share_in(item, field) is not none }
 }
 
 // Whether the shares total exactly one, when they're added over the product of their denominators.
@@ -161,8 +160,12 @@ internal spec fn is_repeat(first: Value, second: Value, field: Str?) -> Bool {
   key_in(second, field) == key and key.size > 0
 }
 
-// The test of `returns` gives this a value for every item, which proofs about it need. If there's
-// ever no key, `examine` doesn't return either.
+// The key that an item's text is compared by, or none if the text was left out.
+//
+// The last line just means `likeness_key(text)`. That's ordinary code, which builds a text and so
+// could run out of room, and the prover knows nothing about a call that may not return. `returns _`
+// asks whether it does, so that this has a value either way. The none can't hide a repeat, since
+// `examine` makes the same call, and then wouldn't return a notice at all.
 internal spec fn key_in(item: Value, field: Str?) -> Text? {
   text = try text_in(item, field)
   if likeness_key(text) returns _ { likeness_key(text) } else { none }

@@ -114,23 +114,3 @@ fn over(long: Nat, factor: Term) -> Nat {
 
   long.divide(U128 { low: u64(factor) }).0
 }
-
-// Cut the land into equal pieces, so that each share is a whole number of them. Then the shares
-// total one exactly when no piece is left over, and none is given twice.
-internal spec fn pieces_taken(shares: [Share], pieces: Int) -> Int {
-  shares.sum(share => pieces / share.denominator * share.numerator)
-}
-
-internal proof fn one_is_every_piece(shares: [Share], pieces: Int) {
-  require pieces > 0, every share in shares { pieces % share.denominator == 0 }
-  claim make_one(shares) == (pieces_taken(shares, pieces) == pieces)
-
-  pieces_are_in_proportion(shares, pieces)
-}
-
-internal proof fn pieces_are_in_proportion(shares: [Share], pieces: Int) {
-  require every share in shares { pieces % share.denominator == 0 }
-  claim pieces_taken(shares, pieces) * total_denominator(shares) == total_numerator(shares) * pieces
-
-  if shares.size > 0 { pieces_are_in_proportion(shares[..shares.size - 1], pieces) }
-}

@@ -44,7 +44,8 @@ Lease is Checked {
   ends as [rules.not_before("The term can't end before it starts.", field: "starts")]
 }
 
-// A real registry would ask its database here.
+// A lookup can search memory or read a file, but can't ask a database. A registry with one would
+// first fetch the titles that `title_numbers` lists, as README.md shows, and search those here.
 fn title_exists(number: Str) -> Bool { number is "WK1041" | "WK1042" }
 
 fn report(lease: Lease) {
