@@ -5,10 +5,11 @@ import ./coverage { cover, is_finding_for }
 import ./findings { Check, Finding, Repeat, Unreadable }
 import ./judging { is_acceptable }
 import ./meaning {
-  Place, applies, case_of, demands_at, demands_on, field_demands, field_path, item_demands, meets,
-  own_demands, has_every_area, total_size, has_unreadable_share, has_every_share, make_one,
-  exceed_one, shares_in, share_in, has_no_repeats, is_repeat, key_in, text_in, part_in,
+  Place, applies, case_of, demands_at, demands_on, field_demands, item_demands, meets, own_demands,
+  has_every_area, total_size, has_unreadable_share, has_every_share, make_one, exceed_one,
+  shares_in, share_in, has_no_repeats, is_repeat, key_in, text_in, part_in,
 }
+import ./paths { path_to_field, path_to_item }
 import ./rules { Condition, Range, Rule }
 import ./shares { Fraction, Share }
 import ./totals { Total }
@@ -46,7 +47,8 @@ fn checks_at(path: Str, value: Value, scope: Scope) -> List<Check> {
     :list(items) => for at, item in items {
       invariant cover(checks, own + item_demands(items, at, place))
 
-      checks.append(checks_at("{path}[{at + 1}]", item, Scope { ..scope, depth: scope.depth + 1 }))
+      inner = Scope { ..scope, depth: scope.depth + 1 }
+      checks.append(checks_at(path_to_item(path, at), item, inner))
     }
     :record(fields) | :choice(_, fields) => for at, field in fields {
       invariant cover(checks, own + field_demands(fields, at, path, case_of(value)))
@@ -58,24 +60,6 @@ fn checks_at(path: Str, value: Value, scope: Scope) -> List<Check> {
   }
 
   checks
-}
-
-fn path_to_field(path: Str, parent: Value, fields: [Field], at: Size) -> Text {
-  claim result == field_path(path, case_of(parent), fields, at + 1)
-
-  name = fields[at].name
-  if not name.is_empty() {
-    return if path.is_empty() { name } else { "{path}.{name}" }
-  }
-
-  if fields.size > 1 { return "{path}[{at + 1}]" }
-
-  // A case's only value stands for the case, unless that would leave a requisition with no path.
-  if parent is :choice(case_name, _) and path.is_empty() and not fields[at].rules.is_empty() {
-    return case_name
-  }
-
-  path
 }
 
 // Returns none if the rule doesn't apply, because a value that it's about was left out.

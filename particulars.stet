@@ -4,6 +4,7 @@ import ./area { Area }
 import ./figures { Style }
 import ./findings { Finding, Repeat, Unreadable }
 import ./meaning { notes_rounding, notes_total_rounding }
+import ./paths { path_to_part }
 import ./rules { Range }
 import ./totals { Total }
 import ./visibility { is_blank }
@@ -69,10 +70,6 @@ fn describe_unreadable(share: Unreadable, path: Str, field: Str?) -> Text {
 fn describe_repeat(repeat: Repeat, path: Str, field: Str?) -> Text {
   paths = repeat.positions.map(at => path_to_part(path, at, field))
   "Repeated: {quoted(repeat.text)} at {paths.join(", ")}."
-}
-
-fn path_to_part(list_path: Str, at: Size, field: Str?) -> Text {
-  if field is some(name) { "{list_path}[{at + 1}].{name}" } else { "{list_path}[{at + 1}]" }
 }
 
 // Lodged text mustn't be able to add lines to a notice, or to hide what's wrong with it.
