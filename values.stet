@@ -24,6 +24,14 @@ internal type Value =
 // The values of a tuple or a case may have no names.
 internal data Field { name: Str, rules: [Rule], value: Value }
 
+internal fn value_named(fields: [Field], name: Str) -> read Value {
+  from fields
+
+  field = fields.first_where(field => field.name == name)
+    else panic("the build refuses a rule that names no field")
+  field.value
+}
+
 // A record declares its fields' rules in its line for this trait.
 pub trait Checked reads {
   note [Rule]
