@@ -50,7 +50,7 @@ fn checks_at(path: Str, value: Value, scope: Scope) -> List<Check> {
       inner = Scope { rules: field.rules, siblings: fields }
       checks.append(checks_at(path_to_field(path, value, fields, at), field.value, inner))
     }
-    :absent | :text(_) | :date(_) | :area(_) | :other | :others(_) => {}
+    :absent | :text(_) | :date(_) | :area(_) | :atom | :atoms(_) => {}
   }
 
   checks

@@ -13,8 +13,10 @@ internal type Kind =
   | area
   | list(Kind)
   | record(fields: Map<Text, Kind>)
+  // A record that's too deep for a rule to name its fields, so they aren't listed.
+  | deep_record
   | choice(cases: List<Text>)
-  | other
+  | atom
 
 internal data Declared { name: Str, kind: Kind, rules: [Rule], place: Place? }
 

@@ -23,11 +23,11 @@ internal spec fn meets(
     (:required | :includes(_, _), :absent) => false
     (:required, :text(text)) => visible_part(text).size > 0
     (:required, :list(items)) => items.size > 0
-    (:required, :others(count)) => count > 0
+    (:required, :atoms(count)) => count > 0
     (:includes(name, wanted), :list(items)) => any item in items { plays(item, name, wanted) }
     (:length(range), :text(text)) => is_within(unicode.grapheme_count(visible_part(text)), range)
     (:count(range), :list(items)) => is_within(items.size, range)
-    (:count(range), :others(count)) => is_within(count, range)
+    (:count(range), :atoms(count)) => is_within(count, range)
     (:date(range), :date(date)) => (range.low else date) <= date <= (range.high else date)
     (:not_before(name), :date(date)) => (date_named(siblings, name) else date) <= date
     (:not_after(name), :date(date)) => date <= (date_named(siblings, name) else date)
@@ -264,7 +264,7 @@ internal spec fn demands_at(value: Value, place: Place) -> [Demand] {
     :list(items) => item_demands(items, items.size, place)
     :record(fields) => field_demands(fields, fields.size, place.path, none)
     :choice(case_name, fields) => field_demands(fields, fields.size, place.path, case_name)
-    :absent | :text(_) | :date(_) | :area(_) | :other | :others(_) => []
+    :absent | :text(_) | :date(_) | :area(_) | :atom | :atoms(_) => []
   }
 }
 

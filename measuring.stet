@@ -30,7 +30,7 @@ internal fn measure(condition: Condition, value: Value, siblings: [Field]) -> Fi
       :presence(items.any(item => has_field(item, name, wanted)))
     (:length(range), :text(text)) => :length(unicode.grapheme_count(visible_part(text)), range)
     (:count(range), :list(items)) => :count(items.size, range)
-    (:count(range), :others(count)) => :count(count, range)
+    (:count(range), :atoms(count)) => :count(count, range)
     (:date(range), :date(date)) => :date(date, range)
     (:not_before(name), :date(date)) => {
       :date(other) = value_named(siblings, name) else return none
@@ -63,7 +63,7 @@ fn is_given(value: Value) -> Bool {
     :absent => false
     :text(text) => not visible_part(text).is_empty()
     :list(items) => not items.is_empty()
-    :others(count) => count > 0
-    :date(_) | :area(_) | :record(_) | :choice(_, _) | :other => true
+    :atoms(count) => count > 0
+    :date(_) | :area(_) | :record(_) | :choice(_, _) | :atom => true
   }
 }

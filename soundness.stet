@@ -17,7 +17,7 @@ internal spec fn is_sound(value: Value, title_exists: fn(Str) -> Bool) -> Bool {
         keeps(field.value, rule.condition, rule.depth, fields, title_exists)
       }
     }
-    :absent | :text(_) | :date(_) | :area(_) | :other | :others(_) => true
+    :absent | :text(_) | :date(_) | :area(_) | :atom | :atoms(_) => true
   }
 }
 

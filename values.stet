@@ -16,10 +16,9 @@ internal type Value =
   // A variant's case, by name, and what it holds.
   | choice(Str, List<Field>)
   // Something that's given, and that no rule looks into, such as a number.
-  | other
-  // A list of such things, as a scan is of bytes. No rule can fault one, so only their number is
-  // kept.
-  | others(count: Size)
+  | atom
+  // A list of atoms, as a scan is of bytes. No rule can fault one, so only their number is kept.
+  | atoms(count: Size)
 
 // The values of a tuple or a case may have no names.
 internal data Field { name: Str, rules: [Rule], value: Value }
@@ -44,8 +43,8 @@ pub trait Checked reads {
   // A record may hold others of its own type, so this lists fields only `levels` records deep.
   internal kind(levels: Size) -> Kind uses nothing
 
-  // Whether every value of the type is `:other`. An optional's isn't, since it may be left out.
-  internal is_opaque() -> Bool uses nothing { false }
+  // Whether every value of the type is an atom. An optional's isn't, since it may be left out.
+  internal is_atom() -> Bool uses nothing { false }
 }
 
 // Naming one of these for a type stops the build if its rules are wrongly declared.
@@ -92,7 +91,7 @@ every record of Checked is Checked {
   }
 
   fn kind(levels: Size) -> Kind {
-    if levels == 0 { return :other }
+    if levels == 0 { return :deep_record }
     var fields = Map<Text, Kind>()
     for part<F> in Self {
       // A tuple's values are all named "", so no rule can pick one out.
@@ -139,8 +138,8 @@ every wrapper of Checked is Checked {
     panic("a wrapper has one part")
   }
 
-  fn is_opaque() -> Bool {
-    for _<F> in Self { return F.is_opaque() }
+  fn is_atom() -> Bool {
+    for _<F> in Self { return F.is_atom() }
     panic("a wrapper has one part")
   }
 }
@@ -169,7 +168,7 @@ Array<T: Checked, n> is Checked {
 }
 
 fn list_of<T: Checked>(items: [T]) -> Value {
-  if T.is_opaque() { :others(items.size) } else { :list(items.map(item => Checked.as_value(item))) }
+  if T.is_atom() { :atoms(items.size) } else { :list(items.map(item => Checked.as_value(item))) }
 }
 
 Text is Checked {
@@ -192,36 +191,32 @@ Area is Checked {
   fn kind(_: Size) -> Kind { :area }
 }
 
-// The types that have nothing inside them to check.
-trait Opaque {}
+// The types whose values are atoms, since they have nothing inside them to check.
+trait Atom {}
 
-every Decimal is Checked {
-  fn as_value(self) -> Value { :other }
-  fn kind(_: Size) -> Kind { :other }
-  fn is_opaque() -> Bool { true }
+every Atom is Checked {
+  fn as_value(self) -> Value { :atom }
+  fn kind(_: Size) -> Kind { :atom }
+  fn is_atom() -> Bool { true }
 }
 
-every Opaque is Checked {
-  fn as_value(self) -> Value { :other }
-  fn kind(_: Size) -> Kind { :other }
-  fn is_opaque() -> Bool { true }
-}
+every Decimal is Atom {}
 
-Bool is Opaque
-Char is Opaque
-Int is Opaque
-i8 is Opaque
-i16 is Opaque
-i32 is Opaque
-i128 is Opaque
-u8 is Opaque
-u16 is Opaque
-u32 is Opaque
-u64 is Opaque
-F32 is Opaque
-F64 is Opaque
-Duration is Opaque
-Moment is Opaque
-Timestamp is Opaque
-Url is Opaque
-Path is Opaque
+Bool is Atom
+Char is Atom
+Int is Atom
+i8 is Atom
+i16 is Atom
+i32 is Atom
+i128 is Atom
+u8 is Atom
+u16 is Atom
+u32 is Atom
+u64 is Atom
+F32 is Atom
+F64 is Atom
+Duration is Atom
+Moment is Atom
+Timestamp is Atom
+Url is Atom
+Path is Atom
