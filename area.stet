@@ -104,10 +104,13 @@ pub fn Area.text_in(self, unit: Unit, places: Places? = none) -> Text uses nothi
   claim is_exact(@true_size(), style) or result.ends_with(@rounding_note())
   claim is_exact(@true_size(), style) == not result.ends_with(")")
 
-  @text_as(Style { unit, places })
+  show_area(self, Style { unit, places })
 }
 
-internal fn Area.text_as(self, style: Style) -> Text { @figure_in(style).text_in(style, self) }
+// This isn't a method, since even an internal one would hide a caller's trait member of that name.
+internal fn show_area(area: Area, style: Style) -> Text {
+  area.figure_in(style).text_in(style, area)
+}
 
 fn read_whole(digits: Str) -> Whole? {
   whole = try digits.replace(",", "").parse_digits(10)

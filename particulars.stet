@@ -1,6 +1,6 @@
 // Words a requisition's particulars, which follow its rule's own wording.
 
-import ./area { Area }
+import ./area { Area, show_area }
 import ./figures { Style }
 import ./findings { Finding, Repeat, Unreadable }
 import ./meaning { notes_rounding, notes_total_rounding }
@@ -21,7 +21,7 @@ internal fn particulars_of(finding: Finding, path: Str, style: Style) -> Text? {
     :length(size, range) => describe(size, range, n => n.with_noun("character", "characters"))
     :count(size, range) => describe(size, range, n => "{n}")
     :date(date, range) => describe(date, range, day => "{day}", "Earliest", "Latest")
-    :area(area, range) => describe(area, range, size => size.text_as(style))
+    :area(area, range) => describe(area, range, size => show_area(size, style))
     :title(number) => "Lodged: {quoted(number)}."
     :area_total(total, whole, tolerance, is_partial) =>
       describe_total(total, whole, tolerance, style) + note_if_partial(is_partial)
@@ -49,9 +49,9 @@ fn describe<T>(
 }
 
 fn describe_total(total: Total, whole: Area, tolerance: Area?, style: Style) -> Text {
-  var text = "Total: {total.text_as(style)}. Whole: {whole.text_as(style)}."
-  text.add(" {side(total.exceeds(whole))}: {total.distance_from(whole).text_as(style)}.")
-  if tolerance is some(allowed) { text.add(" Tolerance: {allowed.text_as(style)}.") }
+  var text = "Total: {total.text_in(style)}. Whole: {show_area(whole, style)}."
+  text.add(" {side(total.exceeds(whole))}: {total.distance_from(whole).text_in(style)}.")
+  if tolerance is some(allowed) { text.add(" Tolerance: {show_area(allowed, style)}.") }
   text
 }
 

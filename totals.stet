@@ -57,7 +57,7 @@ internal fn Total.distance_from(self, whole: Area) -> Total {
 }
 
 // Shows the total as an Area is shown.
-internal fn Total.text_as(self, style: Style) -> Text {
+internal fn Total.text_in(self, style: Style) -> Text {
   // A total that can't be shown exactly has its exact value beside it, and no other has a note.
   claim is_exact(@true_size(), style) or result.ends_with(total_rounding_note(@true_size()))
   claim is_exact(@true_size(), style) == not result.ends_with(")")

@@ -9,7 +9,7 @@ fn total_of(areas: [Area]) -> Total {
 }
 
 fn added(first: Area, second: Area, unit: Unit) -> Text {
-  total_of([first, second]).text_as(Style { unit })
+  total_of([first, second]).text_in(Style { unit })
 }
 
 test added {
@@ -30,9 +30,9 @@ test "a total is rounded to the nearer figure, however near the middle it is" {
 
 test "a total can be past 128 bits" {
   largest: Area = "999999999999999.999999999999 ha"
-  expect total_of(List.filled(1_000, largest)).text_as(Style { unit: :square_metres })
+  expect total_of(List.filled(1_000, largest)).text_in(Style { unit: :square_metres })
     == "9,999,999,999,999,999,999,999.99999 m²"
-  expect total_of(List.filled(1_000, largest)).text_as(Style { unit: :square_metres, places: 12 })
+  expect total_of(List.filled(1_000, largest)).text_in(Style { unit: :square_metres, places: 12 })
     == "9,999,999,999,999,999,999,999.999990000000 m²"
 }
 
@@ -42,12 +42,12 @@ test "a total of one area has the figure that the area has" (
   places: Places,
 ) {
   setting: Places? = each(none, some(places))
-  expect Total.of(area).text_as(Style { unit, places: setting }).cut_text("; exactly").0
+  expect Total.of(area).text_in(Style { unit, places: setting }).cut_text("; exactly").0
     == area.text_in(unit, setting).cut_text("; exactly").0
 }
 
 fn to_places(first: Area, second: Area, unit: Unit, places: Places) -> Text {
-  total_of([first, second]).text_as(Style { unit, places })
+  total_of([first, second]).text_in(Style { unit, places })
 }
 
 test to_places {
@@ -68,7 +68,7 @@ test "a total has just the places that were set, and the exact one beside it if 
 ) {
   var sum = Nat.zero()
   for part in parts { sum = sum.add(printed_size("{part}")) }
-  text = total_of(parts).text_as(Style { unit, places })
+  text = total_of(parts).text_in(Style { unit, places })
   expect_shown(text, sum, unit, places)
   expect not text.contains("(") or text.ends_with(" m²)")
 }
@@ -83,7 +83,7 @@ test "a printed difference is exact, or is close and has the exact one beside it
   size = sum.to_integer().sub(printed_size("{whole}").to_integer()).magnitude
   expect total_of(parts).exceeds(whole) == (sum.compare(printed_size("{whole}")) > 0)
 
-  text = total_of(parts).distance_from(whole).text_as(Style { unit })
+  text = total_of(parts).distance_from(whole).text_in(Style { unit })
   expect_shown(text, size, unit)
   expect not text.contains("(") or text.ends_with(" m²)")
 }
