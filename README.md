@@ -1,7 +1,8 @@
 # requisitions
-A Stet package that checks a land registry instrument, such as a transfer, a lease or an easement, against the rules declared on its fields. It writes a numbered notice that names each fault by its field path, in the rule's own wording.
+Before a land registry registers an instrument, such as a transfer, a lease or an easement, an examiner checks it and sends the lodging party a notice of *requisitions*, which are the things to fix. This Stet package writes that notice. You declare rules on the fields of your own records, and it gives one numbered requisition for each rule that's broken, with the field's path and the rule's own wording. Areas are converted exactly, and are never rounded silently.
 
-Add it to a program with `stet add DIR registry/requisitions`, where DIR is this folder.
+## Examining a record
+Add the package to a program with `stet add DIR registry/requisitions`, where DIR is this folder. Then list each record's rules in a line for `Checked`, and call `examine`. In that line, `may read` lets the package read the record's fields.
 
 ```stet
 import registry/requisitions { Area, Checked, examine }
@@ -32,6 +33,7 @@ fn main() {
   Console.print("{notice}")
 }
 ```
+That program prints this notice:
 ```
 1. title: Quote a title that is on the register.
    Lodged: "WK1402".
@@ -40,28 +42,16 @@ fn main() {
    Lodged: 0.9884 acres (rounded; exactly 0.4 ha). Minimum: 1 acre.
 ```
 
-`examine` takes the record, the notice's unit (`:square_metres`, `:hectares` or `:acres`), your title lookup and, if you like, a number of [decimal places](#decimal-places). The lookup may search what's in memory or read a file, but can't change anything. That rules out every SQL query and HTTP request, even one that only reads, so for those, [fetch the titles first](#a-register-thats-kept-elsewhere). If the lookup fails, `examine` fails with it. To lay a notice out yourself, use `notice.requisitions`, each of which has a `number`, `path`, `wording` and `particulars`. `notice.is_empty()` says that no rule is broken. demo/main.stet is a longer example.
+`examine` takes the record and three more things:
+- **The unit** that the notice shows areas in is `:square_metres`, `:hectares` or `:acres`.
+- **The title lookup** is your function that says whether a title number exists.
+- **The number of [decimal places](#decimal-places)** for areas comes last, and may be left out.
 
-## A register that's kept elsewhere
-`title_numbers` gives the numbers that `examine` will ask about, each once, as it was lodged, in the order of the fields. Ask your database or web service about those, and let the lookup search its answers.
+The lookup may search what's in memory or read a file, but it can't change anything. That rules out every SQL query and HTTP request, even one that only reads, so for those, [fetch the titles first](#a-register-thats-kept-elsewhere). If the lookup fails, `examine` fails with it.
 
-```stet
-import registry/requisitions { Checked, Notice, examine, title_numbers }
-import server/db
+If no rule is broken, `notice.is_empty()` is true. To lay a notice out yourself, use `notice.requisitions`, each of which has a `number`, `path`, `wording` and `particulars`. The particulars, if there are any, are the line below the wording that says what was lodged.
 
-fn examine_with_database(instrument: any Checked) -> Notice {
-  // Postgres refuses a text with a NUL in it, so no title that it holds has one.
-  numbers = title_numbers(instrument).filter(number => not number.contains("\u{0}"))
-  registered = Set.of(db.all<Text>("""
-    select lodged.number from unnest({numbers}::text[]) as lodged (number)
-    where exists (select 1 from title where title.number = lodged.number)
-    """))
-
-  examine(instrument, :hectares, number => registered.has(number))
-}
-```
-
-Keep each number as it was lodged, as this query does, since that's what the lookup is asked. The notice is then the one that looking each up would give. `title_numbers` goes through the whole record, so it can take as long as `examine` does.
+There's a longer example in demo/main.stet.
 
 ## Rules
 Each rule takes its wording first. A range includes its limits, and either one may be left out.
@@ -82,6 +72,74 @@ Each rule takes its wording first. A range includes its limits, and either one m
 | `each_item(rule)` | a list | Every item meets the rule. |
 
 A rule that doesn't fit its field, such as `length` on a date, stops your build at that field. Don't write these rules as a type's `where`, since a faulty instrument then couldn't be held in order to be examined.
+
+## Parts and wholes
+`areas_add_up`, `shares_add_up` and `no_repeats` each name a `field` of the list's items, or none if the items are themselves the values. A missing field, or one of the wrong kind, stops your build. A broken rule gives one requisition, at the list's path.
+
+```stet
+data Lot { title: Text, area: Area }
+data Plan { whole: Area, lots: List<Lot>, shares: List<Text> }
+
+Plan is Checked {
+  may read
+
+  lots as [
+    rules.no_repeats("List each title once.", field: "title"),
+    rules.areas_add_up("Account for all the land.", whole: "whole", field: "area", tolerance: "1 m²"),
+  ]
+
+  shares as [rules.shares_add_up("The shares must total one.")]
+}
+
+fn main() {
+  plan = Plan {
+    whole: "3 ha",
+    lots: [Lot { title: "WK1", area: "1.5 ha" }, Lot { title: "WK1", area: "14,000 m²" }],
+    shares: ["2/3", "1/2"],
+  }
+
+  Console.print("{examine(plan, :hectares, _ => true)}")
+}
+```
+With the first example's imports, that prints:
+```
+1. lots: List each title once.
+   Repeated: "WK1" at lots[1].title, lots[2].title.
+2. lots: Account for all the land.
+   Total: 2.9 ha. Whole: 3 ha. Short by: 0.1 ha. Tolerance: 0.0001 ha.
+3. shares: The shares must total one.
+   Total: 7/6. Over by: 1/6.
+```
+
+- **Areas** may be in any units, and their total may be larger or finer than an `Area` can be. With no tolerance, any difference breaks the rule. A rounded total or difference has its exact value beside it, in square metres.
+- **A share** is `1`, or a fraction such as `2/3` of two whole numbers from 1 to 999999999, with spaces allowed at its ends and around the slash. Any other text, even blank, breaks the rule. Then there's no total, and each such share has a sentence: `Unreadable: "one half" at owners[2].share.`
+- **A repeat** is a text that differs from another only in blanks at its ends, in invisible characters anywhere, or in spellings that Unicode calls canonically equivalent, such as `ā` as one character or two. Capitals, accents and inner spaces still tell texts apart, so `WK1`, `wk1` and `WK 1` aren't repeats. Nor are letters of different alphabets that look alike. The particulars quote the first as it was lodged, and the register is still asked about each as it was lodged. Blank and left-out texts never count.
+
+An empty or left-out list breaks none of these rules. No total is judged if the whole is left out. If some items' areas or shares are left out, those that are given are judged for an excess only, and the particulars end with `Parts that are left out aren't counted.` So to catch every shortfall, declare `required` on the whole and the parts too. An unreadable share breaks its rule whatever is left out. A part that breaks some other rule still counts.
+
+A list of 100,000 lots, titles or equal shares takes under a second. Shares with many different denominators take time that grows with the square of their number: 10,000 of nine digits take 0.6 s, and 100,000 take 40 s.
+
+## Areas
+An `Area` is written as `"2.5 ha"`, `"1 acre"` or `"4,046.8564224 m²"`, in a literal, in JSON or for `Area.read(text)`. It holds 15 digits before the point and 12 after, and more are refused, never rounded. `area.text_in(unit)` converts it, and gives every digit if the decimal ends. If it doesn't, it gives four places with the exact value beside them. A notice shows areas in the same way.
+
+## Decimal places
+To match a registry's plans and forms, give `places`, from 0 to 12, for a notice or for one area.
+
+```stet
+notice = examine(transfer, :hectares, number => number == "WK1041", places: 4)
+text = transfer.area.text_in(:hectares, places: 4)  // "0.4000 ha"
+```
+The first example's third requisition then reads:
+```
+3. area: A new lot must be at least one acre.
+   Lodged: 0.4000 ha. Minimum: 0.4047 ha (rounded; exactly 1 acre).
+```
+
+Each lodged area, limit, total, whole, difference and tolerance then has exactly that many places. A figure with fewer is filled out with zeros. One with more goes to the nearest, and a half goes up. With 0 places there's no decimal point. Shares, counts, lengths and dates don't change, and areas are still judged exactly.
+
+A rounded figure still has the exact value beside it, with all of its digits, even in the notice's own unit: `2.8834 ha (rounded; exactly 2.88338520096 ha)`.
+
+Any other number is refused. A literal such as `places: 13` stops your build. A number that's only known at run time makes the call panic, even if the notice would have no area, so check one from outside before you pass it.
 
 ## Types that can be checked
 A field can be text, an `Area` or a `time.Date`. It can also be a number, a Bool, a Char, a `time.Timestamp`, a `Moment`, a `Duration`, a `Url` or a `Path`. Those take only `required`, and meet it whenever they're given.
@@ -110,64 +168,29 @@ Instrument is Checked {
 }
 ```
 
-## Parts and wholes
-`areas_add_up`, `shares_add_up` and `no_repeats` each name a `field` of the list's items, or none if the items are themselves the values. A missing field, or one of the wrong kind, stops your build. A broken rule gives one requisition, at the list's path.
+## A register that's kept elsewhere
+`title_numbers` gives the numbers that `examine` will ask about, each once, as it was lodged, in the order of the fields. Ask your database or web service about those, and let the lookup search its answers.
 
 ```stet
-data Lot { title: Text, area: Area }
-data Plan { whole: Area, lots: List<Lot>, shares: List<Text> }
+import registry/requisitions { Checked, Notice, examine, title_numbers }
+import server/db
 
-Plan is Checked {
-  may read
+fn examine_with_database(instrument: any Checked) -> Notice {
+  // Postgres refuses a text with a NUL in it, so no title that it holds has one.
+  numbers = title_numbers(instrument).filter(number => not number.contains("\u{0}"))
+  registered = Set.of(db.all<Text>("""
+    select lodged.number from unnest({numbers}::text[]) as lodged (number)
+    where exists (select 1 from title where title.number = lodged.number)
+    """))
 
-  lots as [
-    rules.no_repeats("List each title once.", field: "title"),
-    rules.areas_add_up("Account for all the land.", whole: "whole", field: "area", tolerance: "1 m²"),
-  ]
-
-  shares as [rules.shares_add_up("The shares must total one.")]
+  examine(instrument, :hectares, number => registered.has(number))
 }
 ```
-```
-1. lots: List each title once.
-   Repeated: "WK1" at lots[1].title, lots[2].title.
-2. lots: Account for all the land.
-   Total: 2.9 ha. Whole: 3 ha. Short by: 0.1 ha. Tolerance: 0.0001 ha.
-3. shares: The shares must total one.
-   Total: 7/6. Over by: 1/6.
-```
 
-- **Areas** may be in any units, and their total may be larger or finer than an `Area` can be. With no tolerance, any difference breaks the rule. A rounded total or difference has its exact value beside it, in square metres.
-- **A share** is `1`, or a fraction such as `2/3` of two whole numbers from 1 to 999999999, with spaces allowed at its ends and around the slash. Any other text, even blank, breaks the rule. Then there's no total, and each such share has a sentence: `Unreadable: "one half" at owners[2].share.`
-- **A repeat** is a text that differs from another only in blanks at its ends, in invisible characters anywhere, or in spellings that Unicode calls canonically equivalent, such as `ā` as one character or two. Capitals, accents and inner spaces still tell texts apart, so `WK1`, `wk1` and `WK 1` aren't repeats. Nor are letters of different alphabets that look alike. The particulars quote the first as it was lodged, and the register is still asked about each as it was lodged. Blank and left-out texts never count.
-
-An empty or left-out list breaks none of these rules. No total is judged if the whole is left out. If some items' areas or shares are left out, those that are given are judged for an excess only, and the particulars end with `Parts that are left out aren't counted.` So to catch every shortfall, declare `required` on the whole and the parts too. An unreadable share breaks its rule whatever is left out. A part that breaks some other rule still counts.
-
-A list of 100,000 lots, titles or equal shares takes under a second. Shares with many different denominators take time that grows with the square of their number: 10,000 of nine digits take 0.6 s, and 100,000 take 40 s.
-
-## Areas
-An `Area` is written as `"2.5 ha"`, `"1 acre"` or `"4,046.8564224 m²"`, in a literal, in JSON or for `Area.read(text)`. It holds 15 digits before the point and 12 after, and more are refused, never rounded. `area.text_in(unit)` converts it, and gives every digit if the decimal ends. If it doesn't, it gives four places with the exact value beside them. A notice shows areas in the same way.
-
-## Decimal places
-To match a registry's plans and forms, give `places`, from 0 to 12, for a notice or for one area.
-
-```stet
-notice = examine(transfer, :hectares, number => number == "WK1041", places: 4)
-text = transfer.area.text_in(:hectares, places: 4)  // "0.4000 ha"
-```
-```
-3. area: A new lot must be at least one acre.
-   Lodged: 0.4000 ha. Minimum: 0.4047 ha (rounded; exactly 1 acre).
-```
-
-Each lodged area, limit, total, whole, difference and tolerance then has exactly that many places. A figure with fewer is filled out with zeros. One with more goes to the nearest, and a half goes up. With 0 places there's no decimal point. Shares, counts, lengths and dates don't change, and areas are still judged exactly.
-
-A rounded figure still has the exact value beside it, with all of its digits, even in the notice's own unit: `2.8834 ha (rounded; exactly 2.88338520096 ha)`.
-
-Any other number is refused. A literal such as `places: 13` stops your build. A number that's only known at run time makes the call panic, even if the notice would have no area, so check one from outside before you pass it.
+Keep each number as it was lodged, as this query does, since that's what the lookup is asked. The notice is then the one that looking each up would give. `title_numbers` goes through the whole record, so it can take as long as `examine` does.
 
 ## What's proved
-`examine` first reads your record's values and the rules on its fields. That step is only tested. These hold for whatever it reads, in any unit and with any number of places or none:
+A proof covers every input, where a test covers only those that it tries. `examine` first reads your record's values and the rules on its fields, and that step is only tested. The following are proved for whatever it reads, in any unit and with any number of places or none:
 - Each broken rule gives exactly one requisition, with its field's path and its own wording, in the order of the fields. Nothing else gives one. meaning.stet says what breaks each rule, and how a path is written.
 - The notice is empty exactly when every field, however deeply nested, keeps every rule on it.
 - A title passes exactly when the lookup says that it exists, spelled as it was lodged.
@@ -186,17 +209,25 @@ These are proved too:
 - Each of the five sample instruments in demo/proved.stet gets an empty notice exactly when it's in order, whatever its fields hold. Those proofs include reading the record.
 
 ## What's only tested
-- Reading any other type of record: its values, its fields' names and order, and the rules declared on them.
-- Reading an area or a share from text, and so which ones are refused or unreadable.
-- Which characters are invisible, and so whether a text is blank and how long it is. The tests try each one in Unicode's tables.
-- Which texts count as the same for `no_repeats`.
-- Every printed figure, apart from the exact value beside a rounded one. That covers its digits, its unit and its number of places, and that a fraction is in lowest terms. The tests compare figures with ones worked out in integers of any size.
-- The rest of a requisition's particulars, such as what was lodged, how a title is quoted, whether a total is called over or short or is said to leave parts out, and which repeats and unreadable shares are listed, and where.
-- That the lookup is asked about each title only once, and that `title_numbers` gives just those titles, in order.
-- The code above for a SQL database, which is run against Postgres.
-- Refusing a number of places outside 0 to 12.
-- That a list of bytes takes no memory for each byte, and gets the notice that it would if each were looked at.
-- Refusing a field whose type can't be checked.
-- Refusing a rule that doesn't fit its field. `examine` may panic if such a rule ever got past the build.
+The proofs don't cover the jobs below, so those are only tested.
+
+**Reading the input**
+- Apart from those five samples, reading a record is only tested. That includes its values, its fields' names and order, and the rules declared on them.
+- Reading an area or a share from text is only tested, and so is which ones are refused or unreadable.
+- Which characters are invisible is only tested, and that decides whether a text is blank and how long it is. The tests try each one in Unicode's tables.
+- Tests alone show which texts count as the same for `no_repeats`.
+- They also show that a list of bytes takes no memory for each byte, and gets the notice that it would if each were looked at.
+
+**Writing the particulars**
+- Every printed figure is only tested, apart from the exact value beside a rounded one. That covers its digits, its unit and its number of places, and that a fraction is in lowest terms. The tests compare figures with ones worked out in integers of any size.
+- The rest of the particulars are only tested too. That covers what was lodged, how a title is quoted, whether a total is called over or short or is said to leave parts out, and which repeats and unreadable shares are listed, and where.
+
+**Asking the register**
+- Tests show that the lookup is asked about each title only once, and that `title_numbers` gives just those titles, in order.
+- A test runs the code above for a SQL database against Postgres.
+
+**Refusing mistakes**
+- Tests show that a number of places outside 0 to 12 is refused, and so is a field whose type can't be checked.
+- They also show that a rule is refused if it doesn't fit its field. `examine` may panic if such a rule ever got past the build.
 
 The compiler checks that a lookup changes nothing, though it may log or print. It can't check code in another language, so if your lookup calls some through a port that's marked `readonly`, it trusts the mark.
