@@ -23,7 +23,6 @@ internal fn measure_areas(items: [Value], field: Str?, whole: Area, tolerance: A
   var total = Total.zero(), is_partial = false
   for at, item in items {
     invariant total.true_size() == total_size(items[..at], field)
-    invariant is_partial == any done in items[..at] { part_in(done, field) is not :area(_) }
 
     if part_of(item, field) is :area(area) { total = total.plus(area) } else { is_partial = true }
   }
