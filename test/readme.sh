@@ -1,5 +1,5 @@
 #!/bin/sh
-# Runs README.md's example programs in a project of their own, and expects the notices that it shows.
+# Runs README.md's examples in a project of their own, and expects the notices that it shows.
 set -e
 
 package=$PWD
